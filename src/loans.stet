@@ -1,0 +1,51 @@
+// The words that the processes share: what a loan is, and what takes one back.
+
+// Processes and requests are numbered, and a number is never used for another one.
+pub data ProcessId { number: Size }
+pub data RequestId { number: Size }
+
+// A higher number is more urgent.
+pub type Priority = Size
+
+// Milliseconds on the clock that all of the processes share.
+pub type Time = Int where it >= 0
+
+// A length of time in milliseconds.
+pub type Period = Int where it >= 1
+
+// One step of a loan's path: a pending request, and the process that it's waiting on.
+pub data Hop { request: RequestId, to: ProcessId }
+
+// The origin's priority, lent to the process at the end of the path.
+pub data Loan { origin: ProcessId, priority: Priority, path: List<Hop> }
+
+// A loan as its origin issued or renewed it. It's good for one lease from `issued`. Only the origin
+// ever sets that time, which is why a circle of waiters can't keep a loan alive.
+pub data Grant { loan: Loan, issued: Time }
+
+// Something that a loan rests on: its origin's priority, or one of the requests on its path.
+pub type Basis = priority_of(ProcessId) | request(RequestId)
+
+// Says that a basis ended at a time, and so takes back all that was issued on it before then. It
+// names the cause and not the loans, so that it also stops renewals that are still on their way,
+// by any path.
+pub data Withdrawal { basis: Basis, at: Time }
+
+pub fn Loan.rests_on(self, basis: Basis) -> Bool {
+  match basis {
+    :priority_of(process) => @origin == process
+    :request(request) => @path.any(hop => hop.request == request)
+  }
+}
+
+pub fn Loan.has_visited(self, process: ProcessId) -> Bool {
+  @origin == process or @path.any(hop => hop.to == process)
+}
+
+pub fn Loan.extended(self, hop: Hop) -> Loan { Loan { ..self, path: @path + [hop] } }
+
+pub fn Withdrawal.covers(self, loan: Loan, issued: Time) -> Bool {
+  issued < @at and loan.rests_on(@basis)
+}
+
+pub fn has_expired(issued: Time, lease: Period, now: Time) -> Bool { now - issued >= lease }
