@@ -13,7 +13,7 @@ pub type Ledger {
   pub readonly held: Map<Loan, Time> = Map(),
 
   // The withdrawals that may still cover a grant that hasn't expired.
-  withdrawals: List<Withdrawal> = [],
+  pub readonly withdrawals: List<Withdrawal> = [],
 
   // All that the process has ever been told. The claims judge the ledger by these.
   pub readonly received: ProofOnly<List<Grant>> = proof_only([]),

@@ -1,0 +1,92 @@
+const timing = Timing { lease: 400, renewal: 100 }
+const tab = ProcessId { number: 0 }
+const net = ProcessId { number: 1 }
+const disk = ProcessId { number: 2 }
+const gpu = ProcessId { number: 3 }
+
+fn hop(number: Size, to: ProcessId) -> Hop { Hop { request: RequestId { number }, to } }
+
+fn from_tab(issued: Time, path: [Hop]) -> Grant {
+  Grant { loan: Loan { origin: tab, priority: 9, path: copy path }, issued }
+}
+
+fn ended(number: Size, at: Time) -> Withdrawal {
+  Withdrawal { basis: :request(RequestId { number }), at }
+}
+
+fn lending(to: ProcessId, grant: Grant) -> Message {
+  Message { to, withdrawals: [], grants: [grant] }
+}
+
+fn withdrawing(to: ProcessId, withdrawal: Withdrawal) -> Message {
+  Message { to, withdrawals: [withdrawal], grants: [] }
+}
+
+// The process `net`, at priority 1, which has been waiting on another since time 0.
+fn net_waiting_on(other: ProcessId) -> Process {
+  var process = Process.new(net, 1, timing, 0)
+  _ = process.step(0, [:request_sent(hop(2, other))])
+  process
+}
+
+test "a waiter lends its priority at once, renews it, and withdraws it when the request ends" {
+  var process = Process.new(tab, 9, timing, 0)
+  expect process.step(5, [:request_sent(hop(1, net))]).messages
+    == [lending(net, from_tab(5, [hop(1, net)]))]
+  expect process.next_deadline() == 105
+  expect process.step(104, []).messages.is_empty()
+  expect process.step(105, []).messages == [lending(net, from_tab(105, [hop(1, net)]))]
+  expect process.step(205, [:request_ended(RequestId { number: 1 })]).messages
+    == [withdrawing(net, ended(1, 205))]
+  expect process.next_deadline() is none
+}
+
+test "lowering its priority withdraws the old loan and lends the new one" {
+  var process = Process.new(tab, 9, timing, 0)
+  _ = process.step(0, [:request_sent(hop(1, net))])
+  withdrawal = Withdrawal { basis: :priority_of(tab), at: 30 }
+  lower = Grant { loan: Loan { origin: tab, priority: 2, path: [hop(1, net)] }, issued: 30 }
+  expect process.step(30, [:priority_changed(2)]).messages
+    == [Message { to: net, withdrawals: [withdrawal], grants: [lower] }]
+}
+
+test "a loan is passed on once, with the origin's time, and so is its withdrawal" {
+  var process = net_waiting_on(disk)
+  arrival: Input = :message(lending(net, from_tab(5, [hop(1, net)])))
+  expect process.step(10, [arrival]).messages
+    == [lending(disk, from_tab(5, [hop(1, net), hop(2, disk)]))]
+  expect process.priority() == 9
+  expect process.step(11, [arrival]).messages.is_empty()
+  expect process.step(20, [:message(withdrawing(net, ended(1, 15)))]).messages
+    == [withdrawing(disk, ended(1, 15))]
+
+  late = process.step(30, [arrival])
+  expect late.messages.is_empty() and process.priority() == 1
+  expect late.refusals.map(refusal => refusal.flaw) == [:withdrawn(ended(1, 15))]
+}
+
+test "a loan isn't sent back around a circle" {
+  var process = net_waiting_on(each(tab, gpu, net))
+  arrival: Input = :message(lending(net, from_tab(5, [hop(0, gpu), hop(1, net)])))
+  expect process.step(10, [arrival]).messages.is_empty()
+  expect process.priority() == 9
+}
+
+test "when one path is withdrawn, another takes its place in the same message" {
+  var process = net_waiting_on(disk)
+  _ = process.step(10, [:message(lending(net, from_tab(5, [hop(1, net)])))])
+  detour = from_tab(5, [hop(3, gpu), hop(4, net)])
+  expect process.step(12, [:message(lending(net, detour))]).messages.is_empty()
+
+  replacement = from_tab(5, [hop(3, gpu), hop(4, net), hop(2, disk)])
+  expect process.step(20, [:request_ended(RequestId { number: 1 })]).messages
+    == [Message { to: disk, withdrawals: [ended(1, 20)], grants: [replacement] }]
+}
+
+test "it wakes to drop a loan that isn't renewed" {
+  var process = Process.new(net, 1, timing, 0)
+  _ = process.step(10, [:message(lending(net, from_tab(5, [hop(1, net)])))])
+  expect process.next_deadline() == 405
+  _ = process.step(405, [])
+  expect process.priority() == 1 and process.next_deadline() is none
+}
