@@ -41,20 +41,83 @@ pub fn Process.new(id: ProcessId, own_priority: Priority, timing: Timing, now: T
 
 pub fn Process.priority(self) -> Priority { @ledger.priority(@own_priority) }
 
+// Says that `grant` is `source` taken one hop further, to a process that it hasn't been through,
+// with the same origin, priority and time.
+spec fn continues(grant: Grant, source: Grant, to: ProcessId) -> Bool {
+  last = grant.loan.path.last() else return false
+  grant.issued == source.issued
+    and grant.loan.origin == source.loan.origin
+    and grant.loan.priority == source.loan.priority
+    and grant.loan.path == source.loan.path + [last]
+    and last.to == to
+    and source.loan.origin != to
+    and every hop in source.loan.path { hop.to != to }
+}
+
+// A process may lend its own priority as of now, or a valid grant that it has received.
+spec fn may_lend(ledger: Ledger, own: Grant, source: Grant) -> Bool {
+  source == own or (ledger.received.has(source) and ledger.is_valid(source.loan, source.issued))
+}
+
+spec fn is_backed(message: Message, ledger: Ledger, own: Grant) -> Bool {
+  every grant in message.grants {
+    any source: Grant {
+      may_lend(ledger, own, source) and continues(grant, source, message.to)
+    }
+  }
+}
+
+spec fn grants_in(input: Input) -> [Grant] {
+  if input is :message(message) { message.grants } else { [] }
+}
+
+// Says whether an input tells a process of this withdrawal, or makes it issue it.
+spec fn causes(input: Input, withdrawal: Withdrawal, now: Time) -> Bool {
+  match input {
+    :message(message) => message.withdrawals.has(withdrawal)
+    :request_ended(request) => withdrawal == Withdrawal { basis: :request(request), at: now }
+    :request_sent(_) | :priority_changed(_) => false
+  }
+}
+
+spec fn Process.has_same_id_and_clock(self, before: Process) -> Bool {
+  @id == before.id
+    and @ledger.now == before.ledger.now
+    and @ledger.lease == before.ledger.lease
+    and @ledger.started == before.ledger.started
+}
+
 // Handles all that happened to the process in one millisecond. Call it at most once for each: a
 // withdrawal covers what was issued before its time, so it would miss what an earlier call issued.
 pub fn Process.step(edit self, now: Time, inputs: [Input]) -> Output {
   require now >= @ledger.now
+  claim @id == old @id and @ledger.now == now
+  claim @ledger.lease == old @ledger.lease and @ledger.started == old @ledger.started
+
+  // The ledger gets exactly the grants that arrive, and misses no withdrawal.
+  claim @ledger.received == old @ledger.received + inputs.flat_map(grants_in)
+  claim every withdrawal in old @ledger.heard { @ledger.heard.has(withdrawal) }
+  claim every input in inputs {
+    every withdrawal: Withdrawal {
+      if causes(input, withdrawal, now) { @ledger.heard.has(withdrawal) }
+    }
+  }
+
+  // Passing a loan on never makes it last longer or raises it, and never closes a circle.
+  claim every message in result.messages { is_backed(message, @ledger, @own_grant()) }
 
   @ledger.advance(now)
   var refusals = List<Refusal>()
-  for input in inputs {
-    match input {
-      :message(message) => refusals.append(@receive(message))
-      :request_sent(hop) => @waits.push(Wait { hop, renew_at: now })
-      :request_ended(request) => @end_request(request)
-      :priority_changed(priority) => @change_priority(priority)
+  for at, input in inputs {
+    invariant @ledger.received == old @ledger.received + inputs[..at].flat_map(grants_in)
+    invariant every withdrawal in old @ledger.heard { @ledger.heard.has(withdrawal) }
+    invariant every earlier in inputs[..at] {
+      every withdrawal: Withdrawal {
+        if causes(earlier, withdrawal, now) { @ledger.heard.has(withdrawal) }
+      }
     }
+
+    refusals.append(@handle(input))
   }
 
   Output { messages: @lend(), refusals }
@@ -66,7 +129,29 @@ pub fn Process.next_deadline(self) -> Time? {
   (expiries + @waits.map(wait => wait.renew_at)).min()
 }
 
+fn Process.handle(edit self, input: Input) -> List<Refusal> {
+  claim @has_same_id_and_clock(old self)
+  claim @ledger.received == old @ledger.received + grants_in(input)
+  claim every withdrawal in old @ledger.heard { @ledger.heard.has(withdrawal) }
+  claim every withdrawal: Withdrawal {
+    if causes(input, withdrawal, @ledger.now) { @ledger.heard.has(withdrawal) }
+  }
+
+  match input {
+    :message(message) => return @receive(message)
+    :request_sent(hop) => @waits.push(Wait { hop, renew_at: @ledger.now })
+    :request_ended(request) => @end_request(request)
+    :priority_changed(priority) => @change_priority(priority)
+  }
+
+  []
+}
+
 fn Process.receive(edit self, message: Message) -> List<Refusal> {
+  claim @has_same_id_and_clock(old self)
+  claim @ledger.received == old @ledger.received + message.grants
+  claim @ledger.heard == old @ledger.heard + message.withdrawals
+
   for withdrawal in message.withdrawals { @ledger.withdraw(withdrawal) }
 
   var refusals = List<Refusal>()
@@ -95,29 +180,23 @@ fn Process.change_priority(edit self, priority: Priority) {
   for edit wait in @waits { wait.renew_at = now }
 }
 
-// Tells each process that this one waits on what has changed for it. A withdrawal travels with the
-// loan that takes its place, so that the priority at the other end doesn't dip between them.
+// What the process would lend of its own priority now, before the first hop.
+fn Process.own_grant(self) -> Grant {
+  Grant { loan: Loan { origin: @id, priority: @own_priority, path: [] }, issued: @ledger.now }
+}
+
+// Tells each process that this one waits on what has changed for it.
 fn Process.lend(edit self) -> List<Message> {
-  now = @ledger.now
-  own = Grant { loan: Loan { origin: @id, priority: @own_priority, path: [] }, issued: now }
+  claim identical(self, Process { ..old self, waits: @waits })
+  claim every message in result { is_backed(message, @ledger, @own_grant()) }
+
+  own = @own_grant()
   borrowed = worth_passing_on(@ledger, @own_priority)
   var messages = List<Message>()
   for edit wait in @waits {
-    withdrawals = wait.take_back(@ledger)
-    var grants = List<Grant>()
-    if not wait.is_over {
-      if now >= wait.renew_at {
-        wait.renew_at = now + @renewal
-        if wait.pass_on(own) is some(grant) { grants.push(grant) }
-      }
-
-      for source in borrowed {
-        if wait.pass_on(source) is some(grant) { grants.push(grant) }
-      }
-    }
-
-    if not withdrawals.is_empty() or not grants.is_empty() {
-      messages.push(Message { to: wait.hop.to, withdrawals, grants })
+    message = wait.update(@ledger, own, borrowed, @renewal)
+    if not message.withdrawals.is_empty() or not message.grants.is_empty() {
+      messages.push(message)
     }
   }
 
@@ -128,6 +207,8 @@ fn Process.lend(edit self) -> List<Message> {
 // Returns the latest grant of each origin. Passing on every path would take exponentially many
 // messages. A loan that's no higher than the process's own priority adds nothing to its own loan.
 fn worth_passing_on(ledger: Ledger, own: Priority) -> List<Grant> {
+  claim every grant in result { ledger.held.get(grant.loan) == grant.issued }
+
   var latest = Map<ProcessId, Grant>()
   for loan, issued in ledger.held {
     is_latest = not (latest.get(loan.origin) is some(other) and other.issued >= issued)
@@ -137,9 +218,42 @@ fn worth_passing_on(ledger: Ledger, own: Priority) -> List<Grant> {
   latest.values()
 }
 
+// A withdrawal travels with the loan that takes its place, so that the priority at the other end
+// doesn't dip between them.
+fn Wait.update(
+  edit self,
+  ledger: Ledger,
+  own: Grant,
+  borrowed: [Grant],
+  renewal: Period,
+) -> Message {
+  claim every grant in result.grants {
+    continues(grant, own, result.to)
+      or any source in borrowed { continues(grant, source, result.to) }
+  }
+
+  withdrawals = @take_back(ledger)
+  var grants = List<Grant>()
+  if not @is_over {
+    if ledger.now >= @renew_at {
+      @renew_at = ledger.now + renewal
+      if @pass_on(own) is some(grant) { grants.push(grant) }
+    }
+
+    for source in borrowed {
+      if @pass_on(source) is some(grant) { grants.push(grant) }
+    }
+  }
+
+  Message { to: @hop.to, withdrawals, grants }
+}
+
 // Extends a grant through this request. Returns none if that has been sent already, or if it would
 // go around a circle, back to a process that it has been through.
 fn Wait.pass_on(edit self, source: Grant) -> Grant? {
+  claim @hop == old @hop
+  claim if result is some(grant) { continues(grant, source, @hop.to) }
+
   if source.loan.has_visited(@hop.to) { return none }
   loan = source.loan.extended(@hop)
   if @lent.get(loan) is some(issued) and issued >= source.issued { return none }
