@@ -1,0 +1,147 @@
+// Plays a script. It stands in for the clock, the channels and the user, and decides no priorities:
+// each process learns only of its own events and the messages that reach it.
+import sorted { SortedMap }
+import ./loans { Hop, Priority, ProcessId, Time }
+import ./network { Link, Network }
+import ./process { Input, Message, Process, Refusal }
+import ./script { Action, Script }
+import ./timeline { Timeline }
+
+// `arrives` is none if the message was lost.
+pub data Transmission { sent: Time, from: ProcessId, message: Message, arrives: Time? }
+
+pub data LateGrant { at: Time, process: ProcessId, refusal: Refusal }
+
+pub data Outcome {
+  timelines: List<Timeline>,          // One for each of the script's members.
+  late_grants: List<LateGrant> = [],  // Those that were refused, though they hadn't expired.
+  log: List<Transmission> = [],       // Empty unless it was asked for.
+  sent: Int = 0,
+  lost: Int = 0,
+  expired_on_arrival: Int = 0,
+}
+
+// The processes that get a step in one millisecond. One with no inputs is only woken.
+type Turn = Map<ProcessId, List<Input>>
+
+type Simulation {
+  script: read Script,
+  keeps_log: Bool,
+  network: Network,
+  processes: List<Process?> = [],  // A process that's down is none.
+  visible_tab: ProcessId? = none,
+  agenda: SortedMap<Time, Turn> = SortedMap(),
+  now: Time = 0,
+  outcome: Outcome,
+}
+
+pub fn run(script: Script, keeps_log: Bool = false) -> Outcome {
+  var simulation = Simulation {
+    script,
+    keeps_log,
+    network: Network.new(script.conditions, script.seed),
+    processes: script.members.map(_ => none),
+    outcome: Outcome { timelines: script.members.map(_ => Timeline()) },
+  }
+
+  for number in 0..script.members.size { simulation.start(ProcessId { number }) }
+  for event in script.events {
+    simulation.run_until(event.at)
+    simulation.perform(event.action)
+  }
+
+  simulation.run_until(script.end)
+  take simulation.outcome
+}
+
+// Runs every millisecond before `time` in which something is due.
+fn Simulation.run_until(edit self, time: Time) {
+  while @agenda.first() is some(next) and next.key < time {
+    due = @agenda.pop_first() else panic("the agenda has a first entry")
+    @now = due.key
+    for id, inputs in due.value { @step(id, inputs) }
+  }
+
+  @now = time
+}
+
+// All that this schedules is for a later millisecond, so no process steps twice in one.
+fn Simulation.step(edit self, id: ProcessId, inputs: [Input]) {
+  edit process = @processes[id.number] else return
+  output = process.step(@now, inputs)
+  @outcome.timelines[id.number].record(process)
+  if process.next_deadline() is some(deadline) { _ = @inbox(deadline, id) }
+
+  for message in output.messages { @send(id, message) }
+  for refusal in output.refusals {
+    if refusal.flaw is :expired {
+      @outcome.expired_on_arrival += 1
+    } else {
+      @outcome.late_grants.push(LateGrant { at: @now, process: id, refusal })
+    }
+  }
+}
+
+fn Simulation.send(edit self, from: ProcessId, message: Message) {
+  arrives = @network.transit_time(Link { from, to: message.to }).map(delay => @now + delay)
+  @outcome.sent += 1
+  if @keeps_log {
+    @outcome.log.push(Transmission { sent: @now, from, message, arrives })
+  }
+
+  if arrives is some(time) {
+    @inbox(time, message.to).push(:message(message))
+  } else {
+    @outcome.lost += 1
+  }
+}
+
+fn Simulation.inbox(edit self, time: Time, id: ProcessId) -> edit List<Input> {
+  @agenda.get_or_insert(time, Map()).get_or_insert(id, [])
+}
+
+fn Simulation.tell(edit self, id: ProcessId, take input: Input) { @inbox(@now, id).push(input) }
+
+fn Simulation.perform(edit self, action: Action) {
+  match action {
+    :request(id) => {
+      request = @script.request(id)
+      @tell(request.from, :request_sent(Hop { request: id, to: request.to }))
+    }
+    :reply(id) => {
+      @tell(@script.request(id).to, :request_ended(id))
+      @tell(@script.request(id).from, :request_ended(id))
+    }
+    :cancel(id) => @tell(@script.request(id).from, :request_ended(id))
+    :switch(tab) => @switch_to(tab)
+    :crash(id) => {
+      @processes[id.number] = none
+      @outcome.timelines[id.number].record_crash(@now)
+    }
+    :restart(id) => @start(id)
+    :link(link, conditions) => @network.set_conditions(link, conditions)
+  }
+}
+
+fn Simulation.switch_to(edit self, tab: ProcessId) {
+  if @visible_tab == tab { return }
+  previous = replace(edit @visible_tab, tab)
+  if previous is some(hidden) { @tell(hidden, :priority_changed(@own_priority(hidden))) }
+  @tell(tab, :priority_changed(@own_priority(tab)))
+}
+
+fn Simulation.start(edit self, id: ProcessId) {
+  @processes[id.number] = Process.new(id, @own_priority(id), @script.timing, @now)
+
+  // What came earlier in this millisecond was for the process that crashed.
+  @inbox(@now, id).clear()
+}
+
+fn Simulation.own_priority(self, id: ProcessId) -> Priority {
+  member = @script.member(id)
+  if @visible_tab == id and member.visible_priority is some(priority) {
+    priority
+  } else {
+    member.priority
+  }
+}

@@ -1,0 +1,101 @@
+import ./parser
+
+// Every message takes 5 ms, and a loan lasts 400 ms and is renewed every 100.
+const cast = """
+  tab a hidden 1 visible 9
+  tab z hidden 1 visible 9
+  process b priority 2
+  process c priority 2
+  process d priority 2
+  at 0 switch a
+  """
+
+// Plays these events, which are separated by semicolons, and lists when one process's priority
+// changed, as TIME=PRIORITY.
+fn priorities(name: Str, events: Str) -> Text {
+  script = parser.parse("{cast}\n{events.replace(";", "\n")}")
+  index = script.members.find_where(member => member.name == name) else panic("no such process")
+  var spans = copy run(script).timelines[index].spans
+  spans.dedup_by(span => span.state.priority())
+  spans
+    .map(span => "{span.from}={span.state.priority().map(level => "{level}") else "down"}")
+    .join(" ")
+}
+
+const chain = "at 0 request ab a -> b; at 0 request bc b -> c; at 0 request cd c -> d"
+
+test "urgency runs down a chain, and a tab switch takes it back" {
+  events = "{chain}; at 1000 switch z"
+  expect priorities("a", events) == "0=9 1000=1"
+  expect priorities("b", events) == "0=2 5=9 1005=2"
+  expect priorities("d", events) == "0=2 15=9 1015=2"
+}
+
+test "a request that ends takes back only what lies beyond it" {
+  expect priorities("b", "{chain}; at 150 reply bc") == "0=2 5=9"
+  expect priorities("c", "{chain}; at 150 reply bc") == "0=2 10=9 150=2"
+  expect priorities("c", "{chain}; at 150 cancel bc") == "0=2 10=9 155=2"
+  expect priorities("d", "{chain}; at 150 cancel bc") == "0=2 15=9 160=2"
+}
+
+test "a new request passes on a loan without waiting for its renewal" {
+  expect priorities("c", "at 0 request ab a -> b; at 30 request bc b -> c") == "0=2 35=9"
+}
+
+test "a circle lets go one lease after the last renewal of an origin that crashed" {
+  events = "{chain}; at 0 request db d -> b; at 250 crash a; at 60000 end"
+  expect priorities("b", events) == "0=2 5=9 600=2"
+  expect priorities("c", events) == "0=2 10=9 600=2"
+  expect priorities("d", events) == "0=2 15=9 600=2"
+}
+
+test "an origin in a circle doesn't get its own urgency back" {
+  events = "at 0 request ab a -> b; at 0 request ba b -> a; at 0 request aa a -> a; at 250 switch z"
+  expect priorities("a", events) == "0=9 250=2"
+  expect priorities("b", events) == "0=2 5=9 255=2"
+}
+
+test "a loan whose withdrawal is lost runs out" {
+  events = "at 0 request ab a -> b; at 150 link a -> b loss 100%; at 160 cancel ab"
+  expect priorities("b", events) == "0=2 5=9 500=2"
+}
+
+test "a loan that only expired comes back with the next renewal" {
+  events = "at 0 request ab a -> b; at 50 link a -> b loss 100%; at 650 link a -> b"
+  expect priorities("b", events) == "0=2 5=9 400=2 705=9"
+}
+
+// The renewal of time 100 arrives at 300, long after the withdrawal of time 120.
+const overtaken = "at 0 request ab a -> b; at 100 link a -> b delay 200; at 101 link a -> b"
+
+test "a late renewal doesn't revive a loan, even after a restart" {
+  withdrawn = "{overtaken}; at 120 {each("cancel ab", "switch z")}"
+  expect priorities("b", withdrawn) == "0=2 5=9 125=2"
+  expect priorities("b", "{withdrawn}; at 150 crash b; at 160 restart b")
+    == "0=2 5=9 125=2 150=down 160=2"
+}
+
+test "nor does a late renewal that took another path" {
+  diamond = "at 0 link c -> d delay 200; {chain}; at 0 request bd b -> d"
+  expect priorities("d", "{diamond}; at 120 cancel ab") == "0=2 10=9 130=2"
+}
+
+test "a tab that's shown again lends again" {
+  events = "{overtaken}; at 120 switch z; at 140 switch a"
+  expect priorities("b", events) == "0=2 5=9 125=2 145=9"
+}
+
+test "a restart forgets the process's own requests, but not those that wait on it" {
+  events = "{chain}; at 150 crash b; at 150 restart b"
+  expect priorities("b", events) == "0=2 5=9 150=2 205=9"
+  expect priorities("c", events) == "0=2 10=9 500=2"
+}
+
+test "a tab that's shown while it's down restarts as the visible one" {
+  expect priorities("z", "at 0 crash z; at 10 switch z; at 20 restart z") == "0=down 20=9"
+}
+
+test "idle time costs nothing" {
+  events = "at 999999999999000 request ab a -> b; at 1000000000000000 end"
+  expect priorities("b", events) == "0=2 999999999999005=9"
+}
