@@ -1,0 +1,244 @@
+// Checks the rules in NOTES.md on random scripts, at every millisecond. The models here are written
+// from the rules' words, and call nothing in ledger.stet, loans.stet or process.stet.
+import random
+import ./loans { Grant, ProcessId, Withdrawal }
+import ./parser
+import ./script { Script }
+import ./simulation { Outcome }
+import ./timeline { State }
+
+const population = 5
+
+// Returns a script whose requests form chains, diamonds and circles. It has bursts of events, some
+// in the same millisecond, and quiet spells of `pause` ms.
+fn random_script(seed: Int, settings: Str, has_crashes: Bool, pause: Int) -> Script {
+  var rng = random.new(seed), text = "{settings}\nseed {seed}\n", now = 0
+  for number in 0..population {
+    text.add("tab p{number} hidden {rng.below(4)} visible {rng.between(3, 9)}\n")
+  }
+
+  for count in 0..60 {
+    now += if rng.below(10) == 0 { pause } else { rng.below(4) }
+    (one, other) = (rng.below(population), rng.below(population))
+    recent = max(count - rng.below(15), 0)
+    event = match rng.below(if has_crashes { 11 } else { 8 }) {
+      0..=3 => "request r{count} p{one} -> p{other}"
+      4 => "reply r{recent}"
+      5 => "cancel r{recent}"
+      6 | 7 => "switch p{one}"
+      8 => "crash p{one}"
+      else => "restart p{one}"
+    }
+
+    // An impossible event, such as a reply to no request, is left out.
+    longer = "{text}at {now} {event}\n"
+    _ = parser.parse(longer) catch _ { continue }
+    text = longer
+  }
+
+  parser.parse("{text}at {now + pause + 1} end")
+}
+
+// Delays of up to a lease, so that many renewals are late.
+fn stormy_script(seed: Int) -> Script {
+  random_script(seed, "lease 30 renew 8\nnetwork delay 1..30 loss 20%", true, 35)
+}
+
+// What is really so in one millisecond, going by the script alone.
+data Facts {
+  own: List<Int?>,  // none for a process that's down
+  started: List<Int>,
+  pending: Set<Int>,
+  last_event: Int,
+}
+
+fn facts_at(script: Script, now: Int) -> Facts {
+  var visible: Int? = none, down = Set<Int>(), pending = Set<Int>(), last_event = 0
+  var started = List.filled(population, 0)
+  for event in script.events.filter(event => event.at <= now) {
+    last_event = event.at
+    match event.action {
+      :request(id) => pending.add(id.number)
+      :reply(id) | :cancel(id) => _ = pending.swap_remove(id.number)
+      :switch(id) => visible = id.number
+      :crash(id) => {
+        down.add(id.number)
+        pending.retain(number => script.requests[number].from != id)
+      }
+      :restart(id) => {
+        _ = down.swap_remove(id.number)
+        started[id.number] = event.at
+      }
+      :link(_, _) => {}
+    }
+  }
+
+  var own = List<Int?>()
+  for number, member in script.members {
+    level = if visible == number {
+      member.visible_priority else member.priority
+    } else {
+      member.priority
+    }
+
+    own.push(if down.has(number) { none } else { level })
+  }
+
+  Facts { own, started, pending, last_event }
+}
+
+fn history(script: Script) -> List<Facts> {
+  List.filled_by(script.end, now => facts_at(script, now))
+}
+
+fn state_at(outcome: Outcome, number: Int, now: Int) -> State {
+  span = outcome.timelines[number].spans.last_where(span => span.from <= now)
+  span?.state else panic("a timeline begins at 0")
+}
+
+fn is_withdrawn(grant: Grant, withdrawal: Withdrawal) -> Bool {
+  bases = grant.loan.path.map(hop => loans.Basis.request(hop.request))
+  grant.issued < withdrawal.at
+    and (bases.has(withdrawal.basis) or withdrawal.basis == :priority_of(grant.loan.origin))
+}
+
+// Every withdrawal that has come to a process, in this life or an earlier one, and its own replies.
+fn withdrawals_known(
+  script: Script,
+  outcome: Outcome,
+  id: ProcessId,
+  now: Int,
+) -> List<Withdrawal> {
+  var known = List<Withdrawal>()
+  for sent in outcome.log {
+    if sent.message.to == id and sent.arrives is some(at) and at <= now {
+      known.extend(sent.message.withdrawals)
+    }
+  }
+
+  for event in script.events {
+    if event.at <= now and event.action is :reply(request) and script.request(request).to == id {
+      known.push(Withdrawal { basis: :request(request), at: event.at })
+    }
+  }
+
+  known
+}
+
+test "rules 1 and 3: a process runs at exactly the highest of its own priority and its valid loans" (
+  seed: Int,
+) {
+  script = stormy_script(seed)
+  outcome = simulation.run(script, keeps_log: true)
+  for now, facts in history(script) {
+    for number in 0..population {
+      id = ProcessId { number }
+      known = withdrawals_known(script, outcome, id, now)
+      var expected = facts.own[number]
+      for sent in outcome.log {
+        if not (sent.message.to == id and sent.arrives is some(at) and at <= now) { continue }
+        for grant in sent.message.grants {
+          is_valid = facts.started[number] <= grant.issued
+            and now < grant.issued + script.timing.lease
+            and not known.any(withdrawal => is_withdrawn(grant, withdrawal))
+          if is_valid {
+            expected = expected.map(level => max(level, grant.loan.priority))
+          }
+        }
+      }
+
+      expect state_at(outcome, number, now).priority() == expected
+    }
+  }
+}
+
+test "rules 2 and 5: each boost names an origin and a chain that were real within the last lease" (
+  seed: Int,
+) {
+  script = stormy_script(seed)
+  outcome = simulation.run(script)
+  facts = history(script)
+  for now in 0..script.end {
+    for number in 0..population {
+      :boosted(boost) = state_at(outcome, number, now) else continue
+      loan = boost.loan
+      var at = max(now - script.timing.lease + 1, 0), holder = loan.origin
+      while at < now and facts[at].own[holder.number] != loan.priority { at += 1 }
+      expect facts[at].own[holder.number] == loan.priority
+
+      // The requests were pending in the order that a loan would have gone through them.
+      for hop in loan.path {
+        request = script.request(hop.request)
+        expect request.from == holder and request.to == hop.to
+        while at < now and not facts[at].pending.has(hop.request.number) { at += 1 }
+        expect facts[at].pending.has(hop.request.number)
+        holder = hop.to
+      }
+
+      expect holder.number == number
+      expect Set.of([loan.origin] + loan.path.map(hop => hop.to)).size == loan.path.size + 1
+    }
+  }
+}
+
+test "a withdrawal is only ever sent for something that ended at that time" (seed: Int) {
+  script = stormy_script(seed)
+  for sent in simulation.run(script, keeps_log: true).log {
+    for withdrawal in sent.message.withdrawals {
+      actions = script.events.filter(event => event.at == withdrawal.at).map(event => event.action)
+      expect match withdrawal.basis {
+        :request(id) => actions.has(:reply(id)) or actions.has(:cancel(id))
+        :priority_of(_) => actions.any(action => action is :switch(_))
+      }
+    }
+  }
+}
+
+// The priorities that a central scheduler would give, if it saw every pending request.
+fn ideal_priorities(script: Script, facts: Facts) -> List<Int?> {
+  var levels = copy facts.own
+  for _ in 0..population {
+    for number in facts.pending {
+      request = script.requests[number]
+      if levels[request.from.number] is some(lent) and levels[request.to.number] is some(level) {
+        levels[request.to.number] = max(level, lent)
+      }
+    }
+  }
+
+  levels
+}
+
+fn expect_ideal_when_quiet(script: Script, quiet_for: Int) {
+  outcome = simulation.run(script)
+  for now, facts in history(script) {
+    if now - facts.last_event < quiet_for { continue }
+    for number, level in ideal_priorities(script, facts) {
+      expect state_at(outcome, number, now).priority() == level
+    }
+  }
+}
+
+test "rule 4: with no loss, a lease after any event, it agrees with a central scheduler" (
+  seed: Int,
+) {
+  expect_ideal_when_quiet(random_script(seed, "lease 30 renew 8\nnetwork delay 1..5", true, 70), 30)
+}
+
+test "with no loss or crash, it agrees without waiting for any renewal or expiry" (seed: Int) {
+  script = random_script(seed, "lease 9000 renew 8000\nnetwork delay 1..5", false, 50)
+  expect_ideal_when_quiet(script, 40)  // Four hops to withdraw, and four to lend again.
+}
+
+test "the stormy scripts do reach late renewals, long paths and every way for a boost to end" {
+  outcomes = List.filled_by(30, seed => simulation.run(stormy_script(seed)))
+  flaws = outcomes.flat_map(outcome => outcome.late_grants.map(late => late.refusal.flaw))
+  expect flaws.count(flaw => flaw is :withdrawn(_)) > 30 and flaws.has(:older_than_process)
+
+  spans = outcomes.flat_map(outcome => outcome.timelines.flat_map(timeline => timeline.spans))
+  boosts = spans.filter_map(span => if span.state is :boosted(boost) { boost } else { none })
+  endings = boosts.map(boost => boost.ending)
+  expect boosts.any(boost => boost.loan.path.size >= 3)
+  expect endings.has(each(:still_held, :outranked, :crashed, :lapsed(:expired)))
+  expect endings.any(ending => ending is :lapsed(:withdrawn(_)))
+}
