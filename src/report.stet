@@ -1,0 +1,70 @@
+// Writes up a run: each process's timeline with the reason for every boost, and what was refused.
+import unicode
+import ./loans { Loan }
+import ./script { Script }
+import ./simulation { Outcome }
+import ./timeline { Boost, Timeline }
+import ./wording
+
+pub fn timelines(script: Script, outcome: Outcome) -> Text {
+  var text = "Timelines (ms, priority, reason)\n"
+  for number, member in script.members {
+    text.add("\n{member.name}\n{timeline_table(script, outcome.timelines[number])}")
+  }
+
+  text
+}
+
+fn timeline_table(script: Script, timeline: Timeline) -> Text {
+  var rows = List<List<Text>>()
+  for index, span in timeline.spans {
+    period = "  {span.from}..{timeline.spans.get(index + 1)?.from else script.end}"
+    match span.state {
+      :down => rows.push([period, "-", "down"])
+      :own(priority) => rows.push([period, "{priority}", "its own"])
+      :boosted(boost) => {
+        rows.push([period, "{boost.loan.priority}", "lent by {lender(script, boost.loan)}"])
+        rows.push(["", "", "  path: {wording.path(script, boost.loan)}"])
+        rows.push(["", "", "  end:  {ending(script, boost)}"])
+      }
+    }
+  }
+
+  unicode.format_table(rows, [:right, :right, :left])
+}
+
+fn lender(script: Script, loan: Loan) -> Text {
+  origin = script.member(loan.origin)
+  if loan.priority == origin.priority { origin.name } else { "{origin.name}, as the visible tab" }
+}
+
+fn ending(script: Script, boost: Boost) -> Text {
+  match boost.ending {
+    :still_held => "still held, last issued at {boost.issued}"
+    :lapsed(:expired) => "expired, as no renewal came after the one issued at {boost.issued}"
+    :lapsed(flaw) => wording.flaw(script, flaw)
+    :outranked => "still valid, but no longer needed"
+    :crashed => "lost in the crash"
+  }
+}
+
+pub fn late_grants(script: Script, outcome: Outcome) -> Text {
+  var rows = List<List<Text>>()
+  for late in outcome.late_grants {
+    grant = late.refusal.grant
+    name = script.member(late.process).name
+    rows.push([
+      "  {late.at}",
+      "{name} refused priority {grant.loan.priority}, issued at {grant.issued}",
+    ])
+    rows.push(["", "  path: {wording.path(script, grant.loan)}"])
+    rows.push(["", "  why:  {wording.flaw(script, late.refusal.flaw)}"])
+  }
+
+  "Late loans that were refused\n\n{unicode.format_table(rows, [:right, :left])}"
+}
+
+pub fn totals(script: Script, outcome: Outcome) -> Text {
+  "Seed {script.seed}: {outcome.sent.with_noun("message")} sent, {outcome.lost.with_commas()} lost. "
+    + "{outcome.expired_on_arrival.with_noun("loan")} expired on the way.\n"
+}
