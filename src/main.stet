@@ -13,14 +13,16 @@ import ./simulation
 data Options {
   script: cli.FileOrDash,  // the script, or - for standard input
   seed: Int?,              // choose delays and losses by this seed, in place of the script's
+  messages: Bool,          // also list every message, and what became of it
 }
 
 Options is cli.Cli { script as "SCRIPT" }
 
-fn play(script: Script) -> Text {
-  outcome = simulation.run(script)
+fn play(script: Script, lists_messages: Bool) -> Text {
+  outcome = simulation.run(script, keeps_log: lists_messages)
   var sections: List<Text> = [report.timelines(script, outcome)]
   if not outcome.late_grants.is_empty() { sections.push(report.late_grants(script, outcome)) }
+  if lists_messages { sections.push(report.messages(script, outcome)) }
   sections.push(report.totals(script, outcome))
   sections.join("\n")
 }
@@ -37,7 +39,7 @@ fn main() -> u8 {
   }
 
   if options.seed is some(seed) { script.seed = seed }
-  io.with_stdout(add => add(play(script))) catch e {
+  io.with_stdout(add => add(play(script, options.messages))) catch e {
     return io.report(3, "urgency: the output is incomplete: {e}")
   }
 

@@ -87,6 +87,30 @@ test "explains every other way for a boost to end" with scenarios {
   })
 }
 
+test "--messages lists what was sent" with scenarios {
+  input = """
+    process a priority 5
+    process b priority 1
+    at 0 request r a -> b
+    at 50 link a -> b loss 100%
+    at 60 cancel r
+    """
+  expected = """
+    Messages
+
+       0  a to b, arrives at 5
+            lend 5, issued at 0: a -[r]-> b
+      60  a to b, lost
+            withdraw: request r ended at 60
+
+    Seed 1: 2 messages sent, 1 lost. 0 loans expired on the way.
+
+    """
+  with_tool(() => {
+    expect run_command("--messages -", input: input).stdout.ends_with(expected)
+  })
+}
+
 test "--seed takes the place of the script's" with scenarios {
   cast = "network delay 1..99\nprocess a priority 5\nprocess b priority 1\nat 0 request r a -> b"
   with_tool(() => {

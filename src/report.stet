@@ -64,6 +64,26 @@ pub fn late_grants(script: Script, outcome: Outcome) -> Text {
   "Late loans that were refused\n\n{unicode.format_table(rows, [:right, :left])}"
 }
 
+pub fn messages(script: Script, outcome: Outcome) -> Text {
+  var rows = List<List<Text>>()
+  for transmission in outcome.log {
+    message = transmission.message
+    fate = if transmission.arrives is some(time) { "arrives at {time}" } else { "lost" }
+    ends = "{script.member(transmission.from).name} to {script.member(message.to).name}"
+    rows.push(["  {transmission.sent}", "{ends}, {fate}"])
+    for withdrawal in message.withdrawals {
+      rows.push(["", "  withdraw: {wording.withdrawal(script, withdrawal)}"])
+    }
+
+    for grant in message.grants {
+      path = wording.path(script, grant.loan)
+      rows.push(["", "  lend {grant.loan.priority}, issued at {grant.issued}: {path}"])
+    }
+  }
+
+  "Messages\n\n{unicode.format_table(rows, [:right, :left])}"
+}
+
 pub fn totals(script: Script, outcome: Outcome) -> Text {
   "Seed {script.seed}: {outcome.sent.with_noun("message")} sent, {outcome.lost.with_commas()} lost. "
     + "{outcome.expired_on_arrival.with_noun("loan")} expired on the way.\n"
