@@ -2,6 +2,7 @@
 # Nobody withdraws its loan, but it runs out for all of them, one lease after its last renewal.
 lease 400 renew 100
 network delay 5..20 loss 10%
+seed 3
 
 tab game hidden 1 visible 9
 process gpu priority 3

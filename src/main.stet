@@ -4,6 +4,7 @@
 import cli
 import io
 import system
+import ./chart
 import ./parser
 import ./report
 import ./script { Script }
@@ -20,7 +21,10 @@ Options is cli.Cli { script as "SCRIPT" }
 
 fn play(script: Script, lists_messages: Bool) -> Text {
   outcome = simulation.run(script, keeps_log: lists_messages)
-  var sections: List<Text> = [report.timelines(script, outcome)]
+  var sections: List<Text> = [
+    chart.draw(script, outcome.timelines),
+    report.timelines(script, outcome),
+  ]
   if not outcome.late_grants.is_empty() { sections.push(report.late_grants(script, outcome)) }
   if lists_messages { sections.push(report.messages(script, outcome)) }
   sections.push(report.totals(script, outcome))

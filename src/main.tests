@@ -7,6 +7,12 @@ fn with_tool(scene: fn()) { scenarios.run(main, autostart: false, files: [], sce
 
 test "explains a boost, its withdrawal and the late renewal" with scenarios {
   expected = """
+    Priorities from 0 to 600 ms (the highest in each 10 ms, × if down)
+
+      news  ███████████████▁▁▁▁▁▁▁▁▁▁▁▁▁▁▁▁▁▁▁▁▁▁▁▁▁▁▁▁▁▁▁▁▁▁▁▁▁▁▁▁▁▁▁▁▁
+      mail  ▁▁▁▁▁▁▁▁▁▁▁▁▁▁▁█████████████████████████████████████████████
+      net   ████████████████▄▄▄▄▄▄▄▄▄▄▄▄▄▄▄▄▄▄▄▄▄▄▄▄▄▄▄▄▄▄▄▄▄▄▄▄▄▄▄▄▄▄▄▄
+
     Timelines (ms, priority, reason)
 
     news
