@@ -36,6 +36,8 @@ pub type Process {
 }
 
 pub fn Process.new(id: ProcessId, own_priority: Priority, timing: Timing, now: Time) -> Process {
+  claim result.ledger.started == now and result.ledger.lease == timing.lease
+
   Process { id, own_priority, ledger: Ledger.new(timing.lease, now), renewal: timing.renewal }
 }
 
@@ -55,15 +57,17 @@ spec fn continues(grant: Grant, source: Grant, to: ProcessId) -> Bool {
 }
 
 // A process may lend its own priority as of now, or a valid grant that it has received.
-spec fn may_lend(ledger: Ledger, own: Grant, source: Grant) -> Bool {
-  source == own or (ledger.received.has(source) and ledger.is_valid(source.loan, source.issued))
+spec fn Process.may_lend(self, source: Grant) -> Bool {
+  is_own = source.loan.origin == @id
+    and source.loan.priority == @own_priority
+    and source.loan.path.size == 0
+    and source.issued == @ledger.now
+  is_own or (@ledger.received.has(source) and @ledger.is_valid(source.loan, source.issued))
 }
 
-spec fn is_backed(message: Message, ledger: Ledger, own: Grant) -> Bool {
+spec fn Process.can_back(self, message: Message) -> Bool {
   every grant in message.grants {
-    any source: Grant {
-      may_lend(ledger, own, source) and continues(grant, source, message.to)
-    }
+    any source: Grant { @may_lend(source) and continues(grant, source, message.to) }
   }
 }
 
@@ -104,7 +108,7 @@ pub fn Process.step(edit self, now: Time, inputs: [Input]) -> Output {
   }
 
   // Passing a loan on never makes it last longer or raises it, and never closes a circle.
-  claim every message in result.messages { is_backed(message, @ledger, @own_grant()) }
+  claim every message in result.messages { @can_back(message) }
 
   @ledger.advance(now)
   var refusals = List<Refusal>()
@@ -180,17 +184,12 @@ fn Process.change_priority(edit self, priority: Priority) {
   for edit wait in @waits { wait.renew_at = now }
 }
 
-// What the process would lend of its own priority now, before the first hop.
-fn Process.own_grant(self) -> Grant {
-  Grant { loan: Loan { origin: @id, priority: @own_priority, path: [] }, issued: @ledger.now }
-}
-
 // Tells each process that this one waits on what has changed for it.
 fn Process.lend(edit self) -> List<Message> {
   claim identical(self, Process { ..old self, waits: @waits })
-  claim every message in result { is_backed(message, @ledger, @own_grant()) }
+  claim every message in result { @can_back(message) }
 
-  own = @own_grant()
+  own = Grant { loan: Loan { origin: @id, priority: @own_priority, path: [] }, issued: @ledger.now }
   borrowed = worth_passing_on(@ledger, @own_priority)
   var messages = List<Message>()
   for edit wait in @waits {
