@@ -33,6 +33,7 @@ pub type Process {
   pub readonly ledger: Ledger,
   renewal: Period,
   waits: List<Wait> = [],
+  pub readonly last_step: Time? = none,
 }
 
 pub fn Process.new(id: ProcessId, own_priority: Priority, timing: Timing, now: Time) -> Process {
@@ -91,10 +92,10 @@ spec fn Process.has_same_id_and_clock(self, before: Process) -> Bool {
     and @ledger.started == before.ledger.started
 }
 
-// Handles all that happened to the process in one millisecond. Call it at most once for each: a
+// Handles all that happened to the process in one millisecond. It runs at most once in each: a
 // withdrawal covers what was issued before its time, so it would miss what an earlier call issued.
 pub fn Process.step(edit self, now: Time, inputs: [Input]) -> Output {
-  require now >= @ledger.now
+  require now >= @ledger.now and @last_step != now
   claim @id == old @id and @ledger.now == now
   claim @ledger.lease == old @ledger.lease and @ledger.started == old @ledger.started
 
@@ -110,6 +111,7 @@ pub fn Process.step(edit self, now: Time, inputs: [Input]) -> Output {
   // Passing a loan on never makes it last longer or raises it, and never closes a circle.
   claim every message in result.messages { @can_back(message) }
 
+  @last_step = now
   @ledger.advance(now)
   var refusals = List<Refusal>()
   for at, input in inputs {
