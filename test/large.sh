@@ -1,0 +1,37 @@
+#!/bin/sh
+# Runs the built program, $PROGRAM, on scripts that are larger than the other tests use.
+set -eu
+
+expect_count() {
+  found=$(grep -c -- "$2" out || true)
+  [ "$found" = "$1" ] || { echo "expected '$2' on $1 lines, but found it on $found"; exit 1; }
+}
+
+# A circle of 1,000 waiters. The tab renews for the last time at 8000, and the lease is 10000.
+awk 'BEGIN {
+  print "lease 10000 renew 2000\nnetwork delay 1..5\ntab t hidden 0 visible 9"
+  for (i = 0; i < 1000; i++) print "process p" i " priority 1"
+  print "at 0 switch t\nat 0 request r t -> p0"
+  for (i = 0; i < 1000; i++) print "at 0 request r" i " p" i " -> p" (i + 1) % 1000
+  print "at 9000 crash t\nat 100000 end"
+}' > circle
+"$PROGRAM" circle > out
+expect_count 1000 '\.\.18000  9  lent by t'
+expect_count 1000 ' 18000\.\.100000  1  its own'
+
+# Twenty processes that all wait on each other, which makes more paths than could ever be listed.
+awk 'BEGIN {
+  print "network delay 1..5"
+  for (i = 0; i < 20; i++) print "process p" i " priority " i
+  for (i = 0; i < 20; i++) for (j = 0; j < 20; j++) print "at 0 request r" i "_" j " p" i " -> p" j
+  print "at 950 crash p19\nat 2000 end"
+}' | "$PROGRAM" - > out
+expect_count 19 '\.\.1300  19  lent by p19'
+expect_count 18 '\.\.2000  18  lent by p18'
+
+# 100,000 requests in turn, each of which gets its own boost and explanation.
+awk 'BEGIN {
+  print "process a priority 9\nprocess b priority 1"
+  for (i = 0; i < 100000; i++) print "at " i * 20 " request r" i " a -> b\nat " i * 20 + 10 " reply r" i
+}' | "$PROGRAM" - > out
+expect_count 100000 'withdrawn, as request'
