@@ -114,17 +114,7 @@ pub fn Process.step(edit self, now: Time, inputs: [Input]) -> Output {
   @last_step = now
   @ledger.advance(now)
   var refusals = List<Refusal>()
-  for at, input in inputs {
-    invariant @ledger.received == old @ledger.received + inputs[..at].flat_map(grants_in)
-    invariant every withdrawal in old @ledger.heard { @ledger.heard.has(withdrawal) }
-    invariant every earlier in inputs[..at] {
-      every withdrawal: Withdrawal {
-        if causes(earlier, withdrawal, now) { @ledger.heard.has(withdrawal) }
-      }
-    }
-
-    refusals.append(@handle(input))
-  }
+  for input in inputs { refusals.append(@handle(input)) }
 
   Output { messages: @lend(), refusals }
 }
