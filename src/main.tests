@@ -93,6 +93,33 @@ test "explains every other way for a boost to end" with scenarios {
   })
 }
 
+test "explains a loan that's refused after a restart, and counts one that came too late"
+    with scenarios {
+  input = """
+    network delay 50
+    process a priority 5
+    process b priority 1
+    at 0 request r a -> b
+    at 10 crash b
+    at 20 restart b
+    at 60 link a -> b delay 400
+    at 501 end
+    """
+  expected = """
+    Late loans that were refused
+
+      50  b refused priority 5, issued at 0
+            path: a -[r]-> b
+            why:  issued before the process restarted
+
+    Seed 1: 6 messages sent, 0 lost. 1 loan expired on the way.
+
+    """
+  with_tool(() => {
+    expect run_command("-", input: input).stdout.ends_with(expected)
+  })
+}
+
 test "--messages lists what was sent" with scenarios {
   input = """
     process a priority 5
