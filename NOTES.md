@@ -12,7 +12,24 @@
 1. A process runs at exactly the highest of its own priority and its valid loans.
 2. No loan outlives its origin's last renewal by more than one lease, even in a circle of waiters.
 3. A late renewal never revives a withdrawn loan, whichever way it comes, and even after a restart.
-4. Urgency gets through: if messages arrive in time, a process runs at least as high as everyone who
-   is waiting on it, however indirectly.
+4. Urgency gets through: once messages have had time to arrive, a process runs at least as high as
+   everyone who is waiting on it, directly or through other running processes.
 5. Every boost is explained, and truly: the origin that it names had that priority, and the path
    that it names was a chain of pending requests.
+
+## Other rules
+- Only loans and withdrawals cross the lossy channels. Requests and replies happen when the script
+  says.
+- A withdrawal is sent once. If it's lost, the loan ends by expiring.
+- A loan that expired, but wasn't withdrawn, comes back with the next renewal that arrives.
+- A boost is unbroken only if the lease covers the renewal period plus the delays along the path,
+  and it never reaches further than one lease of delay. Scripts may set timings that break this.
+- A request to a process that's down stays pending, and boosts it again after its restart.
+- A reply may follow a cancellation or the waiter's crash. Other impossible events, such as a second
+  reply or a request from a process that's down, make the script a mistake.
+- A process may wait on itself, which lends nothing.
+- A tab that's switched to while it's down restarts at its visible priority.
+- Each process acts once in a millisecond, on all that happened in it, and a message takes at least
+  one. A span such as `5..155` includes its start but not its end.
+- If several loans give the same priority, the timeline names one, and keeps it until it ends.
+- If a setting is given twice, the later one counts.
