@@ -2,6 +2,7 @@
 // from the rules' words, and call nothing in ledger.stet, loans.stet or process.stet.
 import random
 import ./loans { Grant, ProcessId, Withdrawal }
+import ./network { Link }
 import ./parser
 import ./script { Script }
 import ./simulation { Outcome }
@@ -9,25 +10,47 @@ import ./timeline { State }
 
 const population = 5
 
+// What may go wrong in a random script, and how many of its kinds of event that takes.
+table Mishaps       | kinds: Int {
+  nothing           | 8
+  crashes           | 11
+  crashes_and_links | 14
+}
+
+// A link may lose everything, hold messages for longer than a lease, or be slow and lossy at once.
+const link_faults: List<Text> = ["loss 100%", "delay 90", "delay 1..70", "delay 10..25 loss 50%"]
+
 // Returns a script whose requests form chains, diamonds and circles. It has bursts of events, some
 // in the same millisecond, and quiet spells of `pause` ms.
-fn random_script(seed: Int, settings: Str, has_crashes: Bool, pause: Int) -> Script {
+fn random_script(seed: Int, settings: Str, mishaps: Mishaps, pause: Int) -> Script {
   var rng = random.new(seed), text = "{settings}\nseed {seed}\n", now = 0
   for number in 0..population {
     text.add("tab p{number} hidden {rng.below(4)} visible {rng.between(3, 9)}\n")
   }
 
+  var faulty = List<Text>()
   for count in 0..60 {
-    now += if rng.below(10) == 0 { pause } else { rng.below(4) }
+    is_pause = rng.below(10) == 0
+    if is_pause and rng.below(3) > 0 {
+      // The links recover, after they have had time to starve some loans.
+      now += if faulty.is_empty() { 0 } else { rng.below(pause) }
+      while faulty.pop() is some(link) { text.add("at {now} link {link}\n") }
+    }
+
+    now += if is_pause { pause } else { rng.below(4) }
     (one, other) = (rng.below(population), rng.below(population))
     recent = max(count - rng.below(15), 0)
-    event = match rng.below(if has_crashes { 11 } else { 8 }) {
+    event = match rng.below(mishaps.kinds) {
       0..=3 => "request r{count} p{one} -> p{other}"
       4 => "reply r{recent}"
       5 => "cancel r{recent}"
       6 | 7 => "switch p{one}"
       8 => "crash p{one}"
-      else => "restart p{one}"
+      9 | 10 => "restart p{one}"
+      else => {
+        faulty.push("p{one} -> p{other}")
+        "link p{one} -> p{other} {link_faults[rng.below(link_faults.size)]}"
+      }
     }
 
     // An impossible event, such as a reply to no request, is left out.
@@ -41,7 +64,7 @@ fn random_script(seed: Int, settings: Str, has_crashes: Bool, pause: Int) -> Scr
 
 // Delays of up to a lease, so that many renewals are late.
 fn stormy_script(seed: Int) -> Script {
-  random_script(seed, "lease 30 renew 8\nnetwork delay 1..30 loss 20%", true, 35)
+  random_script(seed, "lease 30 renew 8\nnetwork delay 1..30 loss 20%", :crashes_and_links, 35)
 }
 
 // What is really so in one millisecond, going by the script alone.
@@ -49,12 +72,13 @@ data Facts {
   own: List<Int?>,  // none for a process that's down
   started: List<Int>,
   pending: Set<Int>,
+  faulty: Set<Link>,
   last_event: Int,
 }
 
 fn facts_at(script: Script, now: Int) -> Facts {
   var visible: Int? = none, down = Set<Int>(), pending = Set<Int>(), last_event = 0
-  var started = List.filled(population, 0)
+  var started = List.filled(population, 0), faulty = Set<Link>()
   for event in script.events.filter(event => event.at <= now) {
     last_event = event.at
     match event.action {
@@ -69,7 +93,13 @@ fn facts_at(script: Script, now: Int) -> Facts {
         _ = down.swap_remove(id.number)
         started[id.number] = event.at
       }
-      :link(_, _) => {}
+      :link(link, conditions) => {
+        if conditions == script.conditions {
+          _ = faulty.swap_remove(link)
+        } else {
+          faulty.add(link)
+        }
+      }
     }
   }
 
@@ -84,7 +114,7 @@ fn facts_at(script: Script, now: Int) -> Facts {
     own.push(if down.has(number) { none } else { level })
   }
 
-  Facts { own, started, pending, last_event }
+  Facts { own, started, pending, faulty, last_event }
 }
 
 fn history(script: Script) -> List<Facts> {
@@ -222,12 +252,68 @@ fn expect_ideal_when_quiet(script: Script, quiet_for: Int) {
 test "rule 4: with no loss, a lease after any event, it agrees with a central scheduler" (
   seed: Int,
 ) {
-  expect_ideal_when_quiet(random_script(seed, "lease 30 renew 8\nnetwork delay 1..5", true, 70), 30)
+  script = random_script(seed, "lease 30 renew 8\nnetwork delay 1..5", :crashes, 70)
+  expect_ideal_when_quiet(script, 30)
 }
 
 test "with no loss or crash, it agrees without waiting for any renewal or expiry" (seed: Int) {
-  script = random_script(seed, "lease 9000 renew 8000\nnetwork delay 1..5", false, 50)
+  script = random_script(seed, "lease 9000 renew 8000\nnetwork delay 1..5", :nothing, 50)
   expect_ideal_when_quiet(script, 40)  // Four hops to withdraw, and four to lend again.
+}
+
+// Links fail and recover, on a network that otherwise loses nothing.
+fn patchy_script(seed: Int) -> Script {
+  random_script(seed, "lease 45 renew 8\nnetwork delay 1..5", :crashes_and_links, 70)
+}
+
+// What a central scheduler would give, if it saw only the requests whose links are sound.
+fn assured_priorities(script: Script, facts: Facts) -> List<Int?> {
+  var pending = copy facts.pending
+  pending.retain(number => {
+    request = script.requests[number]
+    not facts.faulty.has(Link { from: request.from, to: request.to })
+  })
+
+  ideal_priorities(script, Facts { ..facts, pending })
+}
+
+// Once every link has recovered, the two bounds are the same.
+test "rule 4: urgency crosses every link that's sound or has recovered, and no stale loan stays" (
+  seed: Int,
+) {
+  script = patchy_script(seed)
+  outcome = simulation.run(script)
+  for now, facts in history(script) {
+    quiet_for = now - facts.last_event
+    if quiet_for < 28 { continue }  // One renewal period, and four hops.
+    (lowest, highest) = (assured_priorities(script, facts), ideal_priorities(script, facts))
+    for number in 0..population {
+      level = state_at(outcome, number, now).priority() else continue
+      expect level >= (lowest[number] else panic("it's running"))
+      if quiet_for >= script.timing.lease {
+        expect level <= (highest[number] else panic("it's running"))
+      }
+    }
+  }
+}
+
+test "the patchy scripts do starve processes, and then give their links time to recover" {
+  var recoveries = 0
+  for seed in 0..20 {
+    script = patchy_script(seed)
+    outcome = simulation.run(script)
+    facts = history(script)
+    for now in 1..script.end - 45 {
+      has_recovered = facts[now].faulty.is_empty() and not facts[now - 1].faulty.is_empty()
+      if not has_recovered or facts[now + 45].last_event > now { continue }
+      if now - facts[now - 1].last_event < 28 { continue }
+      for number, level in ideal_priorities(script, facts[now]) {
+        if state_at(outcome, number, now).priority() != level { recoveries += 1 }
+      }
+    }
+  }
+
+  expect recoveries >= 5
 }
 
 test "the stormy scripts do reach late renewals, long paths and every way for a boost to end" {

@@ -65,6 +65,11 @@ test "a loan that only expired comes back with the next renewal" {
   expect priorities("b", events) == "0=2 5=9 400=2 705=9"
 }
 
+test "urgency gets down a chain again once a slow link has recovered" {
+  events = "{chain}; at 50 link b -> c delay 900; at 650 link b -> c; at 3000 end"
+  expect priorities("d", events) == "0=2 15=9 400=2 715=9"
+}
+
 // The renewal of time 100 arrives at 300, long after the withdrawal of time 120.
 const overtaken = "at 0 request ab a -> b; at 100 link a -> b delay 200; at 101 link a -> b"
 
