@@ -1,12 +1,12 @@
 // Checks the rules in NOTES.md on random scripts, at every millisecond. The models here are written
 // from the rules' words, and call nothing in ledger.stet, loans.stet or process.stet.
 import random
-import ./loans { Grant, ProcessId, Withdrawal }
+import ./loans { Grant, Loan, ProcessId, Withdrawal }
 import ./network { Link }
 import ./parser
-import ./script { Script }
+import ./script { Event, Script }
 import ./simulation { Outcome }
-import ./timeline { State }
+import ./timeline { Boost, State }
 
 const population = 5
 
@@ -25,7 +25,7 @@ const link_faults: List<Text> = ["loss 100%", "delay 90", "delay 1..70", "delay 
 fn random_script(seed: Int, settings: Str, mishaps: Mishaps, pause: Int) -> Script {
   var rng = random.new(seed), text = "{settings}\nseed {seed}\n", now = 0
   for number in 0..population {
-    text.add("tab p{number} hidden {rng.below(4)} visible {rng.between(3, 9)}\n")
+    text.add("tab p{number} hidden {rng.below(4)} visible {rng.between(2, 9)}\n")
   }
 
   var faulty = List<Text>()
@@ -155,6 +155,23 @@ fn withdrawals_known(
   known
 }
 
+// Every grant that has come to a process, whether it was valid or not.
+fn grants_arrived(outcome: Outcome, id: ProcessId, now: Int) -> List<Grant> {
+  outcome.log
+    .filter(sent => sent.message.to == id and sent.arrives is some(at) and at <= now)
+    .flat_map(sent => sent.message.grants)
+}
+
+fn valid_grants(script: Script, outcome: Outcome, id: ProcessId, now: Int) -> List<Grant> {
+  known = withdrawals_known(script, outcome, id, now)
+  started = facts_at(script, now).started[id.number]
+  grants_arrived(outcome, id, now).filter(grant => {
+    started <= grant.issued
+      and now < grant.issued + script.timing.lease
+      and not known.any(withdrawal => is_withdrawn(grant, withdrawal))
+  })
+}
+
 test "rules 1 and 3: a process runs at exactly the highest of its own priority and its valid loans" (
   seed: Int,
 ) {
@@ -162,19 +179,9 @@ test "rules 1 and 3: a process runs at exactly the highest of its own priority a
   outcome = simulation.run(script, keeps_log: true)
   for now, facts in history(script) {
     for number in 0..population {
-      id = ProcessId { number }
-      known = withdrawals_known(script, outcome, id, now)
       var expected = facts.own[number]
-      for sent in outcome.log {
-        if not (sent.message.to == id and sent.arrives is some(at) and at <= now) { continue }
-        for grant in sent.message.grants {
-          is_valid = facts.started[number] <= grant.issued
-            and now < grant.issued + script.timing.lease
-            and not known.any(withdrawal => is_withdrawn(grant, withdrawal))
-          if is_valid {
-            expected = expected.map(level => max(level, grant.loan.priority))
-          }
-        }
+      for grant in valid_grants(script, outcome, ProcessId { number }, now) {
+        expected = expected.map(level => max(level, grant.loan.priority))
       }
 
       expect state_at(outcome, number, now).priority() == expected
@@ -211,17 +218,118 @@ test "rules 2 and 5: each boost names an origin and a chain that were real withi
   }
 }
 
+// All that really ended: each request, and each priority that a switch lowered.
+fn true_withdrawals(script: Script) -> List<Withdrawal> {
+  var found = List<Withdrawal>(), visible: ProcessId? = none
+  for event in script.events {
+    if event.action is :reply(id) | :cancel(id) {
+      found.push(Withdrawal { basis: :request(id), at: event.at })
+    }
+
+    if event.action is :switch(shown) and visible != shown {
+      for number, tab in script.members {
+        id = ProcessId { number }
+        when_visible = tab.visible_priority else continue
+        is_lowered = (id == visible and tab.priority < when_visible)
+          or (id == shown and when_visible < tab.priority)
+        if is_lowered {
+          found.push(Withdrawal { basis: :priority_of(id), at: event.at })
+        }
+      }
+
+      visible = shown
+    }
+  }
+
+  found
+}
+
 test "a withdrawal is only ever sent for something that ended at that time" (seed: Int) {
   script = stormy_script(seed)
+  real = true_withdrawals(script)
   for sent in simulation.run(script, keeps_log: true).log {
     for withdrawal in sent.message.withdrawals {
-      actions = script.events.filter(event => event.at == withdrawal.at).map(event => event.action)
-      expect match withdrawal.basis {
-        :request(id) => actions.has(:reply(id)) or actions.has(:cancel(id))
-        :priority_of(_) => actions.any(action => action is :switch(_))
+      expect real.has(withdrawal) and withdrawal.at <= sent.sent
+    }
+  }
+}
+
+// `to` is the first millisecond after the boost.
+fn expect_true_ending(script: Script, outcome: Outcome, id: ProcessId, boost: Boost, to: Int) {
+  expect (boost.ending is :still_held) == (to == script.end)
+  expect (boost.ending is :crashed) == script.events.has(Event { at: to, action: :crash(id) })
+
+  is_still_valid = valid_grants(script, outcome, id, to).any(grant => grant.loan == boost.loan)
+  match boost.ending {
+    :still_held | :crashed => {}
+    :outranked => {
+      expect is_still_valid
+      expect match state_at(outcome, id.number, to) {
+        :own(priority) => priority >= boost.loan.priority
+        :boosted(next) => next.loan.priority > boost.loan.priority
+        :down => false
+      }
+    }
+    :lapsed(flaw) => {
+      expect not is_still_valid
+      expect match flaw {
+        :expired => to == boost.issued + script.timing.lease
+          and not grants_arrived(outcome, id, to)
+            .any(grant => { grant.loan == boost.loan and grant.issued > boost.issued })
+        :withdrawn(cause) => is_withdrawn(Grant { loan: boost.loan, issued: boost.issued }, cause)
+          and withdrawals_known(script, outcome, id, to).has(cause)
+          and true_withdrawals(script).has(cause)
+        :older_than_process => false
       }
     }
   }
+}
+
+fn expect_true_boosts(script: Script) {
+  outcome = simulation.run(script, keeps_log: true)
+  for number, timeline in outcome.timelines {
+    id = ProcessId { number }
+    for index, span in timeline.spans {
+      to = timeline.spans.get(index + 1)?.from else script.end
+      expect span.from < to
+      :boosted(boost) = span.state else continue
+
+      // The loan that it names was valid throughout, and the time is that of its last renewal.
+      for now in span.from..to {
+        renewals = valid_grants(script, outcome, id, now).filter(grant => grant.loan == boost.loan)
+        latest = renewals.map(grant => grant.issued).max()
+        expect latest is not none
+        if now == to - 1 { expect latest == boost.issued }
+      }
+
+      // At that time the origin had the priority, was waiting, and did send the loan.
+      first = Grant {
+        loan: Loan { ..boost.loan, path: [boost.loan.path[0]] },
+        issued: boost.issued,
+      }
+
+      facts = facts_at(script, boost.issued)
+      expect facts.own[boost.loan.origin.number] == boost.loan.priority
+      expect facts.pending.has(boost.loan.path[0].request.number)
+      expect outcome.log.any(sent => {
+        sent.from == boost.loan.origin
+          and sent.sent == boost.issued
+          and sent.message.grants.has(first)
+      })
+
+      expect_true_ending(script, outcome, id, boost, to)
+    }
+  }
+}
+
+// Times are so short that expiries, renewals and withdrawals often fall in the same millisecond.
+fn crowded_script(seed: Int) -> Script {
+  random_script(seed, "lease 5 renew 2\nnetwork delay 1..4 loss 20%", :crashes_and_links, 6)
+}
+
+test "rule 5: each boost's time of issue and its ending are true" (seed: Int) {
+  expect_true_boosts(stormy_script(seed))
+  expect_true_boosts(crowded_script(seed))
 }
 
 // The priorities that a central scheduler would give, if it saw every pending request.

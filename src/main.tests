@@ -93,6 +93,28 @@ test "explains every other way for a boost to end" with scenarios {
   })
 }
 
+test "a loan that's renewed and outranked just as it would expire isn't called expired"
+    with scenarios {
+  input = """
+    process a priority 5
+    process b priority 7
+    process c priority 1
+    at 0 request ac a -> c
+    at 50 link a -> c delay 300
+    at 395 request bc b -> c
+    at 450 end
+    """
+  expected = """
+        5..400  5  lent by a
+                     path: a -[ac]-> c
+                     end:  still valid, but no longer needed
+      400..450  7  lent by b
+    """
+  with_tool(() => {
+    expect run_command("-", input: input).stdout.contains(expected)
+  })
+}
+
 test "explains a loan that's refused after a restart, and counts one that came too late"
     with scenarios {
   input = """

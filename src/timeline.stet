@@ -1,5 +1,5 @@
 // Watches one process, and records what priority it ran at and why.
-import ./ledger { Flaw }
+import ./ledger { Flaw, Ledger }
 import ./loans { Loan, Priority, Time }
 import ./process { Process }
 
@@ -43,8 +43,7 @@ pub fn Timeline.record(edit self, process: Process) {
       return
     }
 
-    boost.ending =
-      ledger.flaw(boost.loan, boost.issued).map(flaw => Ending.lapsed(flaw)) else :outranked
+    boost.ending = ending(ledger, boost)
   }
 
   @begin(ledger.now, explain(process))
@@ -56,6 +55,12 @@ pub fn Timeline.record_crash(edit self, now: Time) {
   }
 
   @begin(now, :down)
+}
+
+// A loan that's renewed just as its last grant lapses hasn't lapsed.
+fn ending(ledger: Ledger, boost: Boost) -> Ending {
+  if ledger.held.has(boost.loan) { return :outranked }
+  :lapsed(ledger.flaw(boost.loan, boost.issued) else panic("a valid loan is held"))
 }
 
 // Among equal loans, it names the one that will last longest.
