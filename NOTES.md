@@ -32,4 +32,8 @@
 - Each process acts once in a millisecond, on all that happened in it, and a message takes at least
   one. A span such as `5..155` includes its start but not its end.
 - If several loans give the same priority, the timeline names one, and keeps it until it ends.
+- A loan that has expired by the time it arrives is only counted, even if it was also withdrawn. Any
+  other that's refused is listed.
+- A message that arrives while its process is down, or in the millisecond of its restart, is dropped
+  without being listed or counted as lost.
 - If a setting is given twice, the later one counts.

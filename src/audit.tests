@@ -332,6 +332,59 @@ test "rule 5: each boost's time of issue and its ending are true" (seed: Int) {
   expect_true_boosts(crowded_script(seed))
 }
 
+// Goes through the messages that reached each process, in the order that they came.
+fn expect_true_refusals(script: Script) {
+  outcome = simulation.run(script, keeps_log: true)
+  facts = history(script)
+  var expired = 0
+  for number in 0..population {
+    id = ProcessId { number }
+    var listed = outcome.late_grants.filter(late => late.process == id).reversed()
+    var heard = List<Withdrawal>()
+    inbound = outcome.log.filter(sent => sent.message.to == id)
+    for sent in inbound.sorted_by(sent => sent.arrives else 0) {
+      now = sent.arrives else continue
+      started = facts.get(now)?.started else continue
+      if facts[now].own[number] is none or started[number] == now { continue }
+
+      heard.extend(sent.message.withdrawals)
+      known = heard + withdrawals_known(script, outcome, id, now - 1)
+
+      // A withdrawal from before its restart may have been forgotten.
+      remembered = known.filter(withdrawal => withdrawal.at > started[number])
+      for grant in sent.message.grants {
+        if now >= grant.issued + script.timing.lease {
+          expired += 1
+          continue
+        }
+
+        is_too_old = grant.issued < started[number]
+        if not is_too_old and not known.any(cause => is_withdrawn(grant, cause)) { continue }
+        late = listed.pop() else panic("a refusal isn't listed")
+        expect late.at == now and late.refusal.grant == grant
+        expect match late.refusal.flaw {
+          :withdrawn(cause) => known.has(cause) and is_withdrawn(grant, cause)
+          :older_than_process => {
+            is_too_old and not remembered.any(cause => is_withdrawn(grant, cause))
+          }
+          :expired => false
+        }
+      }
+    }
+
+    expect listed.is_empty()
+  }
+
+  expect outcome.expired_on_arrival == expired
+  expect outcome.sent == outcome.log.size
+  expect outcome.lost == outcome.log.count(sent => sent.arrives is none)
+}
+
+test "exactly the loans that were refused are listed, with true reasons and totals" (seed: Int) {
+  expect_true_refusals(stormy_script(seed))
+  expect_true_refusals(crowded_script(seed))
+}
+
 // The priorities that a central scheduler would give, if it saw every pending request.
 fn ideal_priorities(script: Script, facts: Facts) -> List<Int?> {
   var levels = copy facts.own

@@ -1,7 +1,7 @@
 // Plays a script. It stands in for the clock, the channels and the user, and decides no priorities:
 // each process learns only of its own events and the messages that reach it.
 import sorted { SortedMap }
-import ./loans { Hop, Priority, ProcessId, Time }
+import ./loans { Hop, Priority, ProcessId, Time, has_expired }
 import ./network { Link, Network }
 import ./process { Input, Message, Process, Refusal }
 import ./script { Action, Script }
@@ -74,7 +74,8 @@ fn Simulation.step(edit self, id: ProcessId, inputs: [Input]) {
 
   for message in output.messages { @send(id, message) }
   for refusal in output.refusals {
-    if refusal.flaw is :expired {
+    // It may have been withdrawn too, but how long that's remembered shouldn't show in the report.
+    if has_expired(refusal.grant.issued, @script.timing.lease, @now) {
       @outcome.expired_on_arrival += 1
     } else {
       @outcome.late_grants.push(LateGrant { at: @now, process: id, refusal })

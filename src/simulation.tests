@@ -85,6 +85,13 @@ test "nor does a late renewal that took another path" {
   expect priorities("d", "{diamond}; at 120 cancel ab") == "0=2 10=9 130=2"
 }
 
+test "a renewal that arrives both withdrawn and expired counts as expired" {
+  delay = each(400, 420, 460)
+  events = "at 0 request ab a -> b; at 100 link a -> b delay {delay}; at 101 link a -> b"
+  outcome = run(parser.parse("{cast}\n{events.replace(";", "\n")}\nat 150 cancel ab"))
+  expect outcome.expired_on_arrival == 1 and outcome.late_grants.is_empty()
+}
+
 test "a tab that's shown again lends again" {
   events = "{overtaken}; at 120 switch z; at 140 switch a"
   expect priorities("b", events) == "0=2 5=9 125=2 145=9"
