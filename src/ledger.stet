@@ -51,6 +51,15 @@ pub spec fn takes_back(withdrawal: Withdrawal, loan: Loan, issued: Int) -> Bool 
   }
 }
 
+// Says that the flaw is a true reason to refuse the grant.
+pub spec fn Ledger.has_flaw(self, loan: Loan, issued: Int, flaw: Flaw) -> Bool {
+  match flaw {
+    :withdrawn(withdrawal) => @heard.has(withdrawal) and takes_back(withdrawal, loan, issued)
+    :expired => @now >= issued + @lease
+    :older_than_process => issued < @started
+  }
+}
+
 pub fn Ledger.new(lease: Period, now: Time) -> Ledger {
   claim result.lease == lease and result.started == now and result.now == now
   claim result.received.size == 0 and result.heard.size == 0
@@ -77,6 +86,7 @@ pub fn Ledger.priority(self, own: Priority) -> Priority {
 // Returns none if the grant is valid.
 pub fn Ledger.flaw(self, loan: Loan, issued: Time) -> Flaw? {
   claim (result is none) == @is_valid(loan, issued)
+  claim if result is some(flaw) { @has_flaw(loan, issued, flaw) }
 
   if @withdrawals.first_where(each => each.covers(loan, issued)) is some(withdrawal) {
     return :withdrawn(withdrawal)

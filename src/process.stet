@@ -37,12 +37,26 @@ pub type Process {
 }
 
 pub fn Process.new(id: ProcessId, own_priority: Priority, timing: Timing, now: Time) -> Process {
+  claim result.id == id and result.own_priority == own_priority
   claim result.ledger.started == now and result.ledger.lease == timing.lease
+  claim result.ledger.received.size == 0 and result.ledger.heard.size == 0
 
   Process { id, own_priority, ledger: Ledger.new(timing.lease, now), renewal: timing.renewal }
 }
 
-pub fn Process.priority(self) -> Priority { @ledger.priority(@own_priority) }
+// Says that `level` is the highest of the process's own priority and its valid loans.
+pub spec fn Process.should_run_at(self, level: Int) -> Bool {
+  valid = @ledger.received.filter(grant => @ledger.is_valid(grant.loan, grant.issued))
+  level >= @own_priority
+    and every grant in valid { level >= grant.loan.priority }
+    and (level == @own_priority or any grant in valid { level == grant.loan.priority })
+}
+
+pub fn Process.priority(self) -> Priority {
+  claim @should_run_at(result)
+
+  @ledger.priority(@own_priority)
+}
 
 // Says that `grant` is `source` taken one hop further, to a process that it hasn't been through,
 // with the same origin, priority and time.
@@ -121,6 +135,9 @@ pub fn Process.step(edit self, now: Time, inputs: [Input]) -> Output {
 
 // When it next needs a step, to renew a loan or to drop one, if nothing else happens first.
 pub fn Process.next_deadline(self) -> Time? {
+  claim every _, issued in @ledger.held { result is some(time) and time <= issued + @ledger.lease }
+  claim every wait in @waits { result is some(time) and time <= wait.renew_at }
+
   expiries = @ledger.held.map((_, issued) => issued + @ledger.lease)
   (expiries + @waits.map(wait => wait.renew_at)).min()
 }

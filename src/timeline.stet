@@ -18,6 +18,12 @@ pub type State = down | own(Priority) | boosted(Boost)
 pub data Span { from: Time, state: State }
 
 pub type Timeline { pub readonly spans: List<Span> = [] }
+  claim every index in 1..@spans.size { @spans[index - 1].from < @spans[index].from }
+
+  // Every boost has an ending, unless it's the last span.
+  claim every index, span in @spans {
+    if span.state is :boosted(boost) { (boost.ending is :still_held) == (index == @spans.size - 1) }
+  }
 
 pub fn Timeline.new() -> Timeline { Timeline {} }
 
@@ -30,7 +36,61 @@ pub fn State.priority(self) -> Priority? {
   }
 }
 
+// Says that the state has the priority that the process should run at, and that a boost names the
+// latest renewal of a valid loan that it received.
+pub spec fn describes(state: State, process: Process) -> Bool {
+  match state {
+    :down => false
+    :own(priority) => priority == process.own_priority and process.should_run_at(priority)
+    :boosted(boost) => boost.loan.priority > process.own_priority
+      and process.should_run_at(boost.loan.priority)
+      and process.ledger.held.get(boost.loan) == boost.issued
+      and boost.ending is :still_held
+  }
+}
+
+spec fn has_true_ending(boost: Boost, process: Process) -> Bool {
+  match boost.ending {
+    :lapsed(flaw) => process.ledger.has_flaw(boost.loan, boost.issued, flaw)
+      and not process.ledger.held.has(boost.loan)
+    :outranked => process.ledger.held.has(boost.loan)
+      and (process.own_priority >= boost.loan.priority
+        or any other, _ in process.ledger.held { other.priority > boost.loan.priority })
+    :still_held | :crashed => false
+  }
+}
+
+// Says that the two are the same, apart from a boost's latest renewal and its ending.
+spec fn is_same_span(one: Span, other: Span) -> Bool {
+  one.from == other.from and match one.state {
+    :boosted(boost) => other.state is :boosted(same) and same.loan == boost.loan
+    :down | :own(_) => one.state == other.state
+  }
+}
+
+// Says that it tells the same story as `before` of the time up to `now`, and none of a later time.
+pub spec fn Timeline.carries_on(self, before: Timeline, now: Int) -> Bool {
+  every index, span in before.spans {
+    span.from == now or (@spans.get(index) is some(kept) and is_same_span(kept, span))
+  }
+    and every index, span in @spans {
+      span.from == now or (before.spans.get(index) is some(was) and is_same_span(span, was))
+    }
+    and every index in 0..before.spans.size - 1 { @spans.get(index) == before.spans[index] }
+}
+
 pub fn Timeline.record(edit self, process: Process) {
+  require (@spans.last()?.from else 0) <= process.ledger.now
+  claim @spans.last() is some(span) and describes(span.state, process)
+  claim @carries_on(old self, process.ledger.now)
+
+  // A boost that ends here keeps its time of issue, and gets a true reason.
+  claim if (old @spans).last()?.state is some(:boosted(was)) and @spans.size > old @spans.size {
+    @spans[old @spans.size - 1].state is :boosted(boost)
+      and boost.issued == was.issued
+      and has_true_ending(boost, process)
+  }
+
   ledger = process.ledger
   priority = process.priority()
   is_boosted = priority > process.own_priority
@@ -46,15 +106,22 @@ pub fn Timeline.record(edit self, process: Process) {
     boost.ending = ending(ledger, boost)
   }
 
-  @begin(ledger.now, explain(process))
+  begin(edit @spans, ledger.now, explain(process))
 }
 
 pub fn Timeline.record_crash(edit self, now: Time) {
+  require (@spans.last()?.from else 0) <= now
+  claim @spans.last() is some(span) and span.state is :down
+  claim @carries_on(old self, now)
+  claim if (old @spans).last()?.state is some(:boosted(was)) and @spans.size > old @spans.size {
+    @spans[old @spans.size - 1].state == :boosted(Boost { ..was, ending: :crashed })
+  }
+
   if edit @spans.last() is some(span) and edit span.state is :boosted(boost) {
     boost.ending = :crashed
   }
 
-  @begin(now, :down)
+  begin(edit @spans, now, :down)
 }
 
 // A loan that's renewed just as its last grant lapses hasn't lapsed.
@@ -65,6 +132,7 @@ fn ending(ledger: Ledger, boost: Boost) -> Ending {
 
 // Among equal loans, it names the one that will last longest.
 fn explain(process: Process) -> State {
+  claim describes(result, process)
   claim result.priority() == process.priority()
   claim (result is :own(_)) == (process.priority() == process.own_priority)
   claim if result is :boosted(boost) { process.ledger.held.get(boost.loan) == boost.issued }
@@ -78,7 +146,7 @@ fn explain(process: Process) -> State {
 }
 
 // A state that lasted less than a millisecond leaves no span.
-fn Timeline.begin(edit self, now: Time, take state: State) {
-  if @spans.last()?.from == now { _ = @spans.pop() }
-  if @spans.last()?.state != state { @spans.push(Span { from: now, state }) }
+fn begin(edit spans: List<Span>, now: Time, take state: State) {
+  if spans.last()?.from == now { _ = spans.pop() }
+  if spans.last()?.state != state { spans.push(Span { from: now, state }) }
 }
