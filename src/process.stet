@@ -90,13 +90,41 @@ spec fn grants_in(input: Input) -> [Grant] {
   if input is :message(message) { message.grants } else { [] }
 }
 
-// Says whether an input tells a process of this withdrawal, or makes it issue it.
-spec fn causes(input: Input, withdrawal: Withdrawal, now: Time) -> Bool {
+// The process's own priority once it has handled these inputs.
+spec fn priority_after(before: Priority, inputs: [Input]) -> Priority {
+  last = inputs.last() else return before
+  if last is :priority_changed(priority) { return priority }
+  priority_after(before, inputs[..inputs.size - 1])
+}
+
+// The withdrawals that an input brings a process whose own priority is `own`, or makes it issue.
+spec fn news_in(input: Input, id: ProcessId, own: Priority, now: Time) -> [Withdrawal] {
   match input {
-    :message(message) => message.withdrawals.has(withdrawal)
-    :request_ended(request) => withdrawal == Withdrawal { basis: :request(request), at: now }
-    :request_sent(_) | :priority_changed(_) => false
+    :message(message) => message.withdrawals
+    :request_ended(request) => [Withdrawal { basis: :request(request), at: now }]
+    :priority_changed(priority) if priority < own => [
+      Withdrawal { basis: :priority_of(id), at: now },
+    ]
+    :request_sent(_) | :priority_changed(_) => []
   }
+}
+
+spec fn all_news_in(inputs: [Input], id: ProcessId, own: Priority, now: Time) -> [Withdrawal] {
+  last = inputs.last() else return []
+  earlier = inputs[..inputs.size - 1]
+  all_news_in(earlier, id, own, now) + news_in(last, id, priority_after(own, earlier), now)
+}
+
+// Says whether one of the process's requests is pending once it has handled these inputs.
+spec fn is_pending_after(was_pending: Bool, hop: Hop, inputs: [Input]) -> Bool {
+  last = inputs.last() else return was_pending
+  if last == :request_sent(hop) { return true }
+  last != :request_ended(hop.request)
+    and is_pending_after(was_pending, hop, inputs[..inputs.size - 1])
+}
+
+spec fn Process.is_waiting(self, hop: Hop) -> Bool {
+  any wait in @waits { wait.hop == hop and not wait.is_over }
 }
 
 spec fn Process.has_same_id_and_clock(self, before: Process) -> Bool {
@@ -113,13 +141,12 @@ pub fn Process.step(edit self, now: Time, inputs: [Input]) -> Output {
   claim @id == old @id and @ledger.now == now
   claim @ledger.lease == old @ledger.lease and @ledger.started == old @ledger.started
 
-  // The ledger gets exactly the grants that arrive, and misses no withdrawal.
+  // It takes in exactly what happened: it misses nothing, and makes nothing up.
+  claim @own_priority == priority_after(old @own_priority, inputs)
   claim @ledger.received == old @ledger.received + inputs.flat_map(grants_in)
-  claim every withdrawal in old @ledger.heard { @ledger.heard.has(withdrawal) }
-  claim every input in inputs {
-    every withdrawal: Withdrawal {
-      if causes(input, withdrawal, now) { @ledger.heard.has(withdrawal) }
-    }
+  claim @ledger.heard == old @ledger.heard + all_news_in(inputs, @id, old @own_priority, now)
+  claim every hop: Hop {
+    @is_waiting(hop) == is_pending_after((old self).is_waiting(hop), hop, inputs)
   }
 
   // Passing a loan on never makes it last longer or raises it, and never closes a circle.
@@ -128,7 +155,16 @@ pub fn Process.step(edit self, now: Time, inputs: [Input]) -> Output {
   @last_step = now
   @ledger.advance(now)
   var refusals = List<Refusal>()
-  for input in inputs { refusals.append(@handle(input)) }
+  for index, input in inputs {
+    invariant @own_priority == priority_after(old @own_priority, inputs[..index])
+    invariant @ledger.heard
+      == old @ledger.heard + all_news_in(inputs[..index], @id, old @own_priority, now)
+    invariant every hop: Hop {
+      @is_waiting(hop) == is_pending_after((old self).is_waiting(hop), hop, inputs[..index])
+    }
+
+    refusals.append(@handle(input))
+  }
 
   Output { messages: @lend(), refusals }
 }
@@ -145,9 +181,13 @@ pub fn Process.next_deadline(self) -> Time? {
 fn Process.handle(edit self, input: Input) -> List<Refusal> {
   claim @has_same_id_and_clock(old self)
   claim @ledger.received == old @ledger.received + grants_in(input)
-  claim every withdrawal in old @ledger.heard { @ledger.heard.has(withdrawal) }
-  claim every withdrawal: Withdrawal {
-    if causes(input, withdrawal, @ledger.now) { @ledger.heard.has(withdrawal) }
+  claim @ledger.heard == old @ledger.heard + news_in(input, @id, old @own_priority, @ledger.now)
+  claim @own_priority
+    == if input is :priority_changed(priority) { priority } else { old @own_priority }
+  claim every hop: Hop {
+    @is_waiting(hop)
+      == (input == :request_sent(hop)
+        or (input != :request_ended(hop.request) and (old self).is_waiting(hop)))
   }
 
   match input {
@@ -162,6 +202,7 @@ fn Process.handle(edit self, input: Input) -> List<Refusal> {
 
 fn Process.receive(edit self, message: Message) -> List<Refusal> {
   claim @has_same_id_and_clock(old self)
+  claim identical(self, Process { ..old self, ledger: @ledger })
   claim @ledger.received == old @ledger.received + message.grants
   claim @ledger.heard == old @ledger.heard + message.withdrawals
 
@@ -196,6 +237,7 @@ fn Process.change_priority(edit self, priority: Priority) {
 // Tells each process that this one waits on what has changed for it.
 fn Process.lend(edit self) -> List<Message> {
   claim identical(self, Process { ..old self, waits: @waits })
+  claim every hop: Hop { @is_waiting(hop) == (old self).is_waiting(hop) }
   claim every message in result { @can_back(message) }
 
   own = Grant { loan: Loan { origin: @id, priority: @own_priority, path: [] }, issued: @ledger.now }
@@ -235,6 +277,7 @@ fn Wait.update(
   borrowed: [Grant],
   renewal: Period,
 ) -> Message {
+  claim @hop == old @hop and @is_over == old @is_over
   claim every grant in result.grants {
     continues(grant, own, result.to)
       or any source in borrowed { continues(grant, source, result.to) }
