@@ -26,7 +26,16 @@ pub type Process {
   renewal: Period,
   waits: List<Wait> = [],
   pub readonly last_step: Time? = none,
+
+  // All that it has ever sent. The claims judge the process by this.
+  sent: ProofOnly<List<Message>> = proof_only([]),
 }
+  claim every wait in @waits { wait.has_sent_its_loans(@sent) }
+
+  // A renewal is due no later than one period after the last one that was sent.
+  claim every wait in @waits {
+    wait.renew_at <= @ledger.now or wait.has_renewed(@sent, @own_loan(), @renewal)
+  }
 
 pub fn Process.new(id: ProcessId, own_priority: Priority, timing: Timing, now: Time) -> Process {
   claim result.id == id and result.own_priority == own_priority
@@ -62,6 +71,8 @@ spec fn continues(grant: Grant, source: Grant, to: ProcessId) -> Bool {
     and source.loan.origin != to
     and every hop in source.loan.path { hop.to != to }
 }
+
+spec fn Process.own_loan(self) -> Loan { Loan { origin: @id, priority: @own_priority, path: [] } }
 
 // A process may lend its own priority as of now, or a valid grant that it has received.
 spec fn Process.may_lend(self, source: Grant) -> Bool {
@@ -119,6 +130,30 @@ spec fn Process.is_waiting(self, hop: Hop) -> Bool {
   any wait in @waits { wait.hop == hop and not wait.is_over }
 }
 
+// Says that the latest loan of each origin that's above its own priority has gone through this
+// request, unless that leads back to a process that the loan has been to.
+spec fn Process.has_passed_all_on(self, hop: Hop) -> Bool {
+  every loan, issued in @ledger.held {
+    loan.priority <= @own_priority or any latest, renewed in @ledger.held {
+      latest.origin == loan.origin
+        and latest.priority > @own_priority
+        and renewed >= issued
+        and has_lent(@sent, latest, hop, renewed)
+    }
+  }
+}
+
+// Says that each loan goes through a pending request, and that each withdrawal is one that it
+// heard.
+spec fn Process.may_send(self, message: Message) -> Bool {
+  every grant in message.grants { grant.loan.path.last() is some(hop) and @is_waiting(hop) }
+    and every withdrawal in message.withdrawals { @ledger.heard.has(withdrawal) }
+}
+
+spec fn Process.is_due_to_renew(self) -> Bool {
+  every wait in @waits { wait.renew_at <= @ledger.now }
+}
+
 spec fn Process.has_same_id_and_clock(self, before: Process) -> Bool {
   @id == before.id
     and @ledger.now == before.ledger.now
@@ -142,7 +177,22 @@ pub fn Process.step(edit self, now: Time, inputs: [Input]) -> Output {
   }
 
   // Passing a loan on never makes it last longer or raises it, and never closes a circle.
-  claim every message in result.messages { @can_back(message) }
+  claim every message in result.messages { @can_back(message) and @may_send(message) }
+
+  // Through each pending request, it has lent its own priority within the last renewal period, and
+  // has passed on what it borrowed.
+  claim @sent == old @sent + result.messages
+  claim every wait in @waits {
+    now < wait.renew_at
+      and wait.has_renewed(@sent, @own_loan(), @renewal)
+      and has_lent(@sent, @own_loan(), wait.hop, now - @renewal + 1)
+      and @has_passed_all_on(wait.hop)
+  }
+
+  // A new priority is lent at once.
+  claim if inputs.any(input => input is :priority_changed(_)) {
+    every wait in @waits { has_lent(@sent, @own_loan(), wait.hop, now) }
+  }
 
   @last_step = now
   @ledger.advance(now)
@@ -154,6 +204,8 @@ pub fn Process.step(edit self, now: Time, inputs: [Input]) -> Output {
     invariant every hop: Hop {
       @is_waiting(hop) == is_pending_after((old self).is_waiting(hop), hop, inputs[..index])
     }
+
+    invariant if inputs[..index].any(done => done is :priority_changed(_)) { @is_due_to_renew() }
 
     refusals.append(@handle(input))
   }
@@ -181,6 +233,8 @@ fn Process.handle(edit self, input: Input) -> List<Refusal> {
       == (input == :request_sent(hop)
         or (input != :request_ended(hop.request) and (old self).is_waiting(hop)))
   }
+
+  claim if input is :priority_changed(_) or (old self).is_due_to_renew() { @is_due_to_renew() }
 
   match input {
     :message(message) => return @receive(message)
@@ -228,16 +282,35 @@ fn Process.change_priority(edit self, priority: Priority) {
 
 // Tells each process that this one waits on what has changed for it.
 fn Process.lend(edit self) -> List<Message> {
-  claim identical(self, Process { ..old self, waits: @waits })
+  claim identical(self, Process { ..old self, waits: @waits, sent: @sent })
+  claim @sent == old @sent + result
   claim every hop: Hop { @is_waiting(hop) == (old self).is_waiting(hop) }
-  claim every message in result { @can_back(message) }
+  claim every message in result { @can_back(message) and @may_send(message) }
+  claim every wait in @waits { @ledger.now < wait.renew_at and @has_passed_all_on(wait.hop) }
+  claim if (old self).is_due_to_renew() {
+    every wait in @waits { wait.renew_at == @ledger.now + @renewal }
+  }
 
   own = Grant { loan: Loan { origin: @id, priority: @own_priority, path: [] }, issued: @ledger.now }
   borrowed = worth_passing_on(@ledger, @own_priority)
   var messages = List<Message>()
-  for edit wait in @waits {
+  for index, edit wait in @waits {
+    invariant @sent == old @sent + messages
+    invariant every message in messages { @can_back(message) and (old self).may_send(message) }
+    invariant every each in @waits { each.has_sent_its_loans(@sent) }
+    invariant every each in @waits {
+      each.renew_at <= @ledger.now or each.has_renewed(@sent, own.loan, @renewal)
+    }
+
+    invariant every done in @waits[..index] {
+      done.is_over
+        or (@ledger.now < done.renew_at
+          and every source in borrowed { has_lent(@sent, source.loan, done.hop, source.issued) })
+    }
+
     message = wait.update(@ledger, own, borrowed, @renewal)
     if not message.withdrawals.is_empty() or not message.grants.is_empty() {
+      @sent = proof_only(@sent + [message])
       messages.push(message)
     }
   }
@@ -250,12 +323,30 @@ fn Process.lend(edit self) -> List<Message> {
 // messages. A loan that's no higher than the process's own priority adds nothing to its own loan.
 fn worth_passing_on(ledger: Ledger, own: Priority) -> List<Grant> {
   claim every grant in result { ledger.held.get(grant.loan) == grant.issued }
+  claim every grant in result { grant.loan.priority > own }
+  claim every loan, issued in ledger.held {
+    loan.priority <= own
+      or any grant in result { grant.loan.origin == loan.origin and grant.issued >= issued }
+  }
 
   var latest = Map<ProcessId, Grant>()
   for loan, issued in ledger.held {
+    invariant every origin, grant in latest {
+      grant.loan.origin == origin
+        and grant.loan.priority > own
+        and ledger.held.get(grant.loan) == grant.issued
+    }
+
+    invariant every seen, time in ledger.held {
+      _rest.has(seen)
+        or seen.priority <= own
+        or (latest.get(seen.origin) is some(grant) and grant.issued >= time)
+    }
+
     is_latest = not (latest.get(loan.origin) is some(other) and other.issued >= issued)
     if loan.priority > own and is_latest { latest[loan.origin] = Grant { loan, issued } }
   }
 
+  prove every _, grant in latest { latest.values().has(grant) }
   latest.values()
 }

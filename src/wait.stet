@@ -11,6 +11,42 @@ type Wait {
   lent: Map<Loan, Time> = Map(),
 }
 
+spec fn was_sent(sent: [Message], to: ProcessId, grant: Grant) -> Bool {
+  any message in sent { message.to == to and message.grants.has(grant) }
+}
+
+spec fn has_been_to(loan: Loan, id: ProcessId) -> Bool {
+  loan.origin == id or any hop in loan.path { hop.to == id }
+}
+
+spec fn extends(loan: Loan, source: Loan, hop: Hop) -> Bool {
+  loan.origin == source.origin
+    and loan.priority == source.priority
+    and loan.path == source.path + [hop]
+}
+
+// Says that the loan has been sent through this request, as issued at `since` or later, or else
+// that it would have gone around a circle.
+spec fn has_lent(sent: [Message], source: Loan, hop: Hop, since: Int) -> Bool {
+  has_been_to(source, hop.to) or any grant: Grant {
+    was_sent(sent, hop.to, grant) and extends(grant.loan, source, hop) and grant.issued >= since
+  }
+}
+
+// The same, going by the wait's own record.
+spec fn Wait.has_noted(self, source: Loan, since: Int) -> Bool {
+  has_been_to(source, @hop.to)
+    or any loan, issued in @lent { extends(loan, source, @hop) and issued >= since }
+}
+
+spec fn Wait.has_sent_its_loans(self, sent: [Message]) -> Bool {
+  every loan, issued in @lent { was_sent(sent, @hop.to, Grant { loan, issued }) }
+}
+
+spec fn Wait.has_renewed(self, sent: [Message], own: Loan, renewal: Period) -> Bool {
+  has_lent(sent, own, @hop, @renew_at - renewal)
+}
+
 // A withdrawal travels with the loan that takes its place, so that the priority at the other end
 // doesn't dip between them.
 fn Wait.update(
@@ -20,7 +56,20 @@ fn Wait.update(
   borrowed: [Grant],
   renewal: Period,
 ) -> Message {
-  claim @hop == old @hop and @is_over == old @is_over
+  claim @hop == old @hop and @is_over == old @is_over and result.to == @hop.to
+  claim every withdrawal in result.withdrawals { ledger.withdrawals.has(withdrawal) }
+  claim every grant in result.grants { not @is_over and grant.loan.path.last() == @hop }
+  claim every loan, issued in @lent {
+    (old @lent).get(loan) == issued or result.grants.has(Grant { loan, issued })
+  }
+
+  claim if @is_over or ledger.now < old @renew_at {
+    @renew_at == old @renew_at
+  } else {
+    @renew_at == ledger.now + renewal and @has_noted(own.loan, own.issued)
+  }
+
+  claim @is_over or every source in borrowed { @has_noted(source.loan, source.issued) }
   claim every grant in result.grants {
     continues(grant, own, result.to)
       or any source in borrowed { continues(grant, source, result.to) }
