@@ -19,6 +19,8 @@ pub type Ledger {
   pub readonly received: ProofOnly<List<Grant>> = proof_only([]),
   pub readonly heard: ProofOnly<List<Withdrawal>> = proof_only([]),
 }
+  claim @started <= @now
+
   // It holds only valid grants that it has received.
   claim every loan, issued in @held {
     @received.has(Grant { loan, issued }) and @is_valid(loan, issued)

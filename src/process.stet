@@ -2,7 +2,7 @@
 // it, and it sends only to the processes that it's waiting on.
 part wait
 
-import ./ledger { Flaw, Ledger }
+import ./ledger { Flaw, Ledger, takes_back }
 import ./loans { Grant, Hop, Loan, Period, Priority, ProcessId, RequestId, Time, Withdrawal }
 
 // A loan lasts for `lease`, and its origin renews it every `renewal`.
@@ -36,6 +36,19 @@ pub type Process {
   claim every wait in @waits {
     wait.renew_at <= @ledger.now or wait.has_renewed(@sent, @own_loan(), @renewal)
   }
+
+  // A request is over only once it has been withdrawn.
+  claim every wait in @waits { not wait.is_over or has_ended(@ledger, wait.hop.request) }
+
+  // It keeps track of each grant that it has sent, for as long as it may have to withdraw it.
+  claim every message in @sent {
+    every grant in message.grants {
+      is_settled(@sent, @ledger, message.to, grant)
+        or any wait in @waits { wait.tracks(message.to, grant) }
+    }
+  }
+
+  claim every wait in @waits { wait.is_sound(@ledger) }
 
 pub fn Process.new(id: ProcessId, own_priority: Priority, timing: Timing, now: Time) -> Process {
   claim result.id == id and result.own_priority == own_priority
@@ -194,6 +207,13 @@ pub fn Process.step(edit self, now: Time, inputs: [Input]) -> Output {
     every wait in @waits { has_lent(@sent, @own_loan(), wait.hop, now) }
   }
 
+  // A withdrawal follows the loans that rested on it.
+  claim every message in old @sent {
+    every grant in message.grants {
+      @ledger.is_valid(grant.loan, grant.issued) or is_settled(@sent, @ledger, message.to, grant)
+    }
+  }
+
   @last_step = now
   @ledger.advance(now)
   var refusals = List<Refusal>()
@@ -291,6 +311,12 @@ fn Process.lend(edit self) -> List<Message> {
     every wait in @waits { wait.renew_at == @ledger.now + @renewal }
   }
 
+  claim every message in old @sent {
+    every grant in message.grants {
+      @ledger.is_valid(grant.loan, grant.issued) or is_settled(@sent, @ledger, message.to, grant)
+    }
+  }
+
   own = Grant { loan: Loan { origin: @id, priority: @own_priority, path: [] }, issued: @ledger.now }
   borrowed = worth_passing_on(@ledger, @own_priority)
   var messages = List<Message>()
@@ -306,6 +332,23 @@ fn Process.lend(edit self) -> List<Message> {
       done.is_over
         or (@ledger.now < done.renew_at
           and every source in borrowed { has_lent(@sent, source.loan, done.hop, source.issued) })
+    }
+
+    invariant every each in @waits { each.is_sound(@ledger) }
+    invariant every done in @waits[..index] { not done.is_over or done.has_only_valid(@ledger) }
+    invariant every sent in old @sent {
+      every grant in sent.grants {
+        @ledger.is_valid(grant.loan, grant.issued)
+          or is_settled(@sent, @ledger, sent.to, grant)
+          or any later in index..@waits.size { @waits[later].tracks(sent.to, grant) }
+      }
+    }
+
+    invariant every sent in @sent {
+      every grant in sent.grants {
+        is_settled(@sent, @ledger, sent.to, grant)
+          or any each in @waits { each.tracks(sent.to, grant) }
+      }
     }
 
     message = wait.update(@ledger, own, borrowed, @renewal)

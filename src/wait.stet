@@ -47,6 +47,43 @@ spec fn Wait.has_renewed(self, sent: [Message], own: Loan, renewal: Period) -> B
   has_lent(sent, own, @hop, @renew_at - renewal)
 }
 
+spec fn has_ended(ledger: Ledger, request: RequestId) -> Bool {
+  any withdrawal in ledger.heard { withdrawal.basis == :request(request) }
+}
+
+// Says that a grant that was sent to a process needs no withdrawal, or has had one. The last case
+// takes a grant that's dated in the future, which no process sends.
+spec fn is_settled(sent: [Message], ledger: Ledger, to: ProcessId, grant: Grant) -> Bool {
+  ledger.now >= grant.issued + ledger.lease
+    or any message in sent { message.to == to and settles(message, grant) }
+    or is_dated_after_its_request(ledger, grant)
+}
+
+// Says that the message takes the grant back, or renews its loan.
+spec fn settles(message: Message, grant: Grant) -> Bool {
+  any withdrawal in message.withdrawals { takes_back(withdrawal, grant.loan, grant.issued) }
+    or any later in message.grants { later.loan == grant.loan and later.issued > grant.issued }
+}
+
+spec fn is_dated_after_its_request(ledger: Ledger, grant: Grant) -> Bool {
+  last = grant.loan.path.last() else return false
+  any withdrawal in ledger.heard {
+    withdrawal.basis == :request(last.request) and withdrawal.at <= grant.issued
+  }
+}
+
+spec fn Wait.tracks(self, to: ProcessId, grant: Grant) -> Bool {
+  @hop.to == to and @lent.get(grant.loan) == grant.issued
+}
+
+spec fn Wait.is_sound(self, ledger: Ledger) -> Bool {
+  every loan, issued in @lent { loan.path.last() == @hop and issued >= ledger.started }
+}
+
+spec fn Wait.has_only_valid(self, ledger: Ledger) -> Bool {
+  every loan, issued in @lent { ledger.is_valid(loan, issued) }
+}
+
 // A withdrawal travels with the loan that takes its place, so that the priority at the other end
 // doesn't dip between them.
 fn Wait.update(
@@ -73,6 +110,19 @@ fn Wait.update(
   claim every grant in result.grants {
     continues(grant, own, result.to)
       or any source in borrowed { continues(grant, source, result.to) }
+  }
+
+  // It stops tracking a grant only when that's settled, and settles each that's no longer valid.
+  claim every loan, issued in old @lent {
+    issued < ledger.started
+      or ledger.now >= issued + ledger.lease
+      or settles(result, Grant { loan, issued })
+      or (ledger.is_valid(loan, issued) and @lent.get(loan) == issued)
+  }
+
+  claim not @is_over or @has_only_valid(ledger)
+  claim every grant in result.grants {
+    @lent.get(grant.loan) == grant.issued or settles(result, grant)
   }
 
   withdrawals = @take_back(ledger)
