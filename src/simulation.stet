@@ -1,6 +1,6 @@
 // Plays a script. It stands in for the clock, the channels and the user, and decides no priorities:
 // each process learns only of its own events and the messages that reach it.
-import sorted { SortedMap }
+import ./agenda { Agenda, Slot }
 import ./loans { Hop, Priority, ProcessId, Time, has_expired }
 import ./network { Link, Network }
 import ./process { Input, Message, Process, Refusal }
@@ -21,16 +21,13 @@ pub data Outcome {
   expired_on_arrival: Int = 0,
 }
 
-// The processes that get a step in one millisecond. One with no inputs is only woken.
-type Turn = Map<ProcessId, List<Input>>
-
 type Simulation {
   script: read Script,
   keeps_log: Bool,
   network: Network,
   processes: List<Process?> = [],  // A process that's down is none.
   visible_tab: ProcessId? = none,
-  agenda: SortedMap<Time, Turn> = SortedMap(),
+  agenda: Agenda = Agenda(),
   now: Time = 0,
   outcome: Outcome,
 }
@@ -56,10 +53,9 @@ pub fn run(script: Script, keeps_log: Bool = false) -> Outcome {
 
 // Runs every millisecond before `time` in which something is due.
 fn Simulation.run_until(edit self, time: Time) {
-  while @agenda.first() is some(next) and next.key < time {
-    due = @agenda.pop_first() else panic("the agenda has a first entry")
-    @now = due.key
-    for id, inputs in due.value { @step(id, inputs) }
+  while @agenda.pop_before(time) is some(turn) {
+    @now = turn.at
+    for id, inputs in turn.inboxes { @step(id, inputs) }
   }
 
   @now = time
@@ -70,7 +66,7 @@ fn Simulation.step(edit self, id: ProcessId, inputs: [Input]) {
   edit process = @processes[id.number] else return
   output = process.step(@now, inputs)
   @outcome.timelines[id.number].record(process)
-  if process.next_deadline() is some(deadline) { _ = @inbox(deadline, id) }
+  if process.next_deadline() is some(deadline) { @agenda.wake(Slot { at: deadline, id }) }
 
   for message in output.messages { @send(id, message) }
   for refusal in output.refusals {
@@ -91,17 +87,15 @@ fn Simulation.send(edit self, from: ProcessId, message: Message) {
   }
 
   if arrives is some(time) {
-    @inbox(time, message.to).push(:message(message))
+    @agenda.add(Slot { at: time, id: message.to }, :message(message))
   } else {
     @outcome.lost += 1
   }
 }
 
-fn Simulation.inbox(edit self, time: Time, id: ProcessId) -> edit List<Input> {
-  @agenda.get_or_insert(time, Map()).get_or_insert(id, [])
+fn Simulation.tell(edit self, id: ProcessId, take input: Input) {
+  @agenda.add(Slot { at: @now, id }, input)
 }
-
-fn Simulation.tell(edit self, id: ProcessId, take input: Input) { @inbox(@now, id).push(input) }
 
 fn Simulation.perform(edit self, action: Action) {
   match action {
@@ -135,7 +129,7 @@ fn Simulation.start(edit self, id: ProcessId) {
   @processes[id.number] = Process.new(id, @own_priority(id), @script.timing, @now)
 
   // What came earlier in this millisecond was for the process that crashed.
-  @inbox(@now, id).clear()
+  @agenda.reset(Slot { at: @now, id })
 }
 
 fn Simulation.own_priority(self, id: ProcessId) -> Priority {
