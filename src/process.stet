@@ -102,7 +102,7 @@ spec fn Process.can_back(self, message: Message) -> Bool {
   }
 }
 
-spec fn grants_in(input: Input) -> [Grant] {
+pub spec fn grants_in(input: Input) -> [Grant] {
   if input is :message(message) { message.grants } else { [] }
 }
 

@@ -1,9 +1,9 @@
 // Plays a script. It stands in for the clock, the channels and the user, and decides no priorities:
 // each process learns only of its own events and the messages that reach it.
 import ./agenda { Agenda, Slot }
-import ./loans { Hop, Priority, ProcessId, Time, has_expired }
+import ./loans { Grant, Hop, Loan, Priority, ProcessId, Time, has_expired }
 import ./network { Link, Network }
-import ./process { Input, Message, Process, Refusal }
+import ./process { Input, Message, Process, Refusal, grants_in }
 import ./script { Action, Script }
 import ./timeline { Timeline }
 
@@ -12,6 +12,9 @@ pub data Transmission { sent: Time, from: ProcessId, message: Message, arrives: 
 
 pub data LateGrant { at: Time, process: ProcessId, refusal: Refusal }
 
+// A moment at which a running process lent its own priority, for the first time or again.
+pub data Renewal { origin: ProcessId, priority: Priority, at: Time }
+
 pub data Outcome {
   timelines: List<Timeline>,          // One for each of the script's members.
   late_grants: List<LateGrant> = [],  // Those that were refused, though they hadn't expired.
@@ -19,6 +22,9 @@ pub data Outcome {
   sent: Int = 0,
   lost: Int = 0,
   expired_on_arrival: Int = 0,
+
+  // Only the origin's own step adds to this. The claims judge every loan by it.
+  renewals: ProofOnly<List<Renewal>> = proof_only([]),
 }
 
 type Simulation {
@@ -31,8 +37,55 @@ type Simulation {
   now: Time = 0,
   outcome: Outcome,
 }
+  claim every number, slot in @processes {
+    if slot is some(process) {
+      process.id.number == number and process.ledger.lease == @script.timing.lease
+    }
+  }
+
+  // Every grant that any process has received, or that's on its way, was issued by its origin, at
+  // the priority and the time that it names.
+  claim every slot in @processes {
+    if slot is some(process) { @outcome.issued_all(process.ledger.received) }
+  }
+
+  claim every slot: Slot {
+    every input in @agenda.inputs(slot) { @outcome.issued_all(grants_in(input)) }
+  }
+
+  claim @outcome.names_only_issued_loans()
+
+spec fn Outcome.issued(self, loan: Loan, at: Time) -> Bool {
+  @renewals.has(Renewal { origin: loan.origin, priority: loan.priority, at })
+}
+
+spec fn Outcome.issued_all(self, grants: [Grant]) -> Bool {
+  every grant in grants { @issued(grant.loan, grant.issued) }
+}
+
+pub spec fn Outcome.names_only_issued_loans(self) -> Bool {
+  every timeline in @timelines {
+    every span in timeline.spans {
+      if span.state is :boosted(boost) { @issued(boost.loan, boost.issued) }
+    }
+  }
+}
+
+// The process's renewal in this step, if any of these messages has one.
+spec fn renewals_by(process: Process, messages: [Message]) -> [Renewal] {
+  has_lent_its_own = any message in messages {
+    any grant in message.grants {
+      grant.loan.origin == process.id and grant.loan.path.size == 1
+    }
+  }
+
+  if not has_lent_its_own { return [] }
+  [Renewal { origin: process.id, priority: process.own_priority, at: process.ledger.now }]
+}
 
 pub fn run(script: Script, keeps_log: Bool = false) -> Outcome {
+  claim result.names_only_issued_loans()
+
   var simulation = Simulation {
     script,
     keeps_log,
@@ -55,7 +108,13 @@ pub fn run(script: Script, keeps_log: Bool = false) -> Outcome {
 fn Simulation.run_until(edit self, time: Time) {
   while @agenda.pop_before(time) is some(turn) {
     @now = turn.at
-    for id, inputs in turn.inboxes { @step(id, inputs) }
+    for id, inputs in turn.inboxes {
+      invariant every _, waiting in turn.inboxes {
+        every input in waiting { @outcome.issued_all(grants_in(input)) }
+      }
+
+      @step(id, inputs)
+    }
   }
 
   @now = time
@@ -63,8 +122,14 @@ fn Simulation.run_until(edit self, time: Time) {
 
 // All that this schedules is for a later millisecond, so no process steps twice in one.
 fn Simulation.step(edit self, id: ProcessId, inputs: [Input]) {
+  proved require every input in inputs { @outcome.issued_all(grants_in(input)) }
+  claim every renewal in old @outcome.renewals { @outcome.renewals.has(renewal) }
+
   edit process = @processes[id.number] else return
   output = process.step(@now, inputs)
+  @outcome.renewals = proof_only(@outcome.renewals + renewals_by(process, output.messages))
+  prove @outcome.issued_all(process.ledger.received)
+  prove every message in output.messages { @outcome.issued_all(message.grants) }
   @outcome.timelines[id.number].record(process)
   if process.next_deadline() is some(deadline) { @agenda.wake(Slot { at: deadline, id }) }
 
@@ -80,6 +145,9 @@ fn Simulation.step(edit self, id: ProcessId, inputs: [Input]) {
 }
 
 fn Simulation.send(edit self, from: ProcessId, message: Message) {
+  proved require @outcome.issued_all(message.grants)
+  claim identical(@outcome.renewals, old @outcome.renewals)
+
   arrives = @network.transit_time(Link { from, to: message.to }).map(delay => @now + delay)
   @outcome.sent += 1
   if @keeps_log {
@@ -94,6 +162,8 @@ fn Simulation.send(edit self, from: ProcessId, message: Message) {
 }
 
 fn Simulation.tell(edit self, id: ProcessId, take input: Input) {
+  proved require input is not :message(_)
+
   @agenda.add(Slot { at: @now, id }, input)
 }
 

@@ -25,7 +25,11 @@ pub type Timeline { pub readonly spans: List<Span> = [] }
     if span.state is :boosted(boost) { (boost.ending is :still_held) == (index == @spans.size - 1) }
   }
 
-pub fn Timeline.new() -> Timeline { Timeline {} }
+pub fn Timeline.new() -> Timeline {
+  claim result.spans.size == 0
+
+  Timeline {}
+}
 
 // Returns none while the process is down.
 pub fn State.priority(self) -> Priority? {
