@@ -54,6 +54,7 @@ pub fn Process.new(id: ProcessId, own_priority: Priority, timing: Timing, now: T
   claim result.id == id and result.own_priority == own_priority
   claim result.ledger.started == now and result.ledger.lease == timing.lease
   claim result.ledger.received.size == 0 and result.ledger.heard.size == 0
+  claim result.last_step is none and result.can_sleep_until(now)
 
   Process { id, own_priority, ledger: Ledger.new(timing.lease, now), renewal: timing.renewal }
 }
@@ -178,7 +179,7 @@ spec fn Process.has_same_id_and_clock(self, before: Process) -> Bool {
 // withdrawal covers what was issued before its time, so it would miss what an earlier call issued.
 pub fn Process.step(edit self, now: Time, inputs: [Input]) -> Output {
   require now >= @ledger.now and @last_step != now
-  claim @id == old @id and @ledger.now == now
+  claim @id == old @id and @ledger.now == now and @last_step == now
   claim @ledger.lease == old @ledger.lease and @ledger.started == old @ledger.started
 
   // It takes in exactly what happened: it misses nothing, and makes nothing up.
@@ -201,6 +202,8 @@ pub fn Process.step(edit self, now: Time, inputs: [Input]) -> Output {
       and has_lent(@sent, @own_loan(), wait.hop, now - @renewal + 1)
       and @has_passed_all_on(wait.hop)
   }
+
+  claim @can_sleep_until(now + 1)
 
   // A new priority is lent at once.
   claim if inputs.any(input => input is :priority_changed(_)) {
@@ -233,10 +236,25 @@ pub fn Process.step(edit self, now: Time, inputs: [Input]) -> Output {
   Output { messages: @lend(), refusals }
 }
 
+// Says that no loan expires, and no renewal falls due, before this time. A process that has only
+// just started needs its first step at once.
+pub spec fn Process.can_sleep_until(self, time: Int) -> Bool {
+  every _, issued in @ledger.held { time <= issued + @ledger.lease }
+    and every wait in @waits { time <= wait.renew_at }
+    and (@last_step is not none or time <= @ledger.started)
+}
+
+pub spec fn Process.is_idle(self) -> Bool {
+  @ledger.held.size == 0 and @waits.size == 0 and @last_step is not none
+}
+
 // When it next needs a step, to renew a loan or to drop one, if nothing else happens first.
 pub fn Process.next_deadline(self) -> Time? {
   claim every _, issued in @ledger.held { result is some(time) and time <= issued + @ledger.lease }
   claim every wait in @waits { result is some(time) and time <= wait.renew_at }
+  claim if @can_sleep_until(@ledger.now + 1) {
+    if result is some(time) { time > @ledger.now and @can_sleep_until(time) } else { @is_idle() }
+  }
 
   expiries = @ledger.held.map((_, issued) => issued + @ledger.lease)
   (expiries + @waits.map(wait => wait.renew_at)).min()

@@ -5,7 +5,7 @@ import ./loans { Grant, Hop, Loan, Priority, ProcessId, Time, has_expired }
 import ./network { Link, Network }
 import ./process { Input, Message, Process, Refusal, grants_in }
 import ./script { Action, Script }
-import ./timeline { Timeline }
+import ./timeline { Timeline, describes }
 
 // `arrives` is none if the message was lost.
 pub data Transmission { sent: Time, from: ProcessId, message: Message, arrives: Time? }
@@ -55,6 +55,44 @@ type Simulation {
 
   claim @outcome.names_only_issued_loans()
 
+  // The clock never passes an expiry or a renewal without a step, so every loan that's held
+  // anywhere was issued within the last lease.
+  claim every slot in @processes {
+    if slot is some(process) { process.can_sleep_until(@now) }
+  }
+
+  claim every slot: Slot { not @agenda.is_due(slot) or slot.at >= @now }
+
+  // The timelines keep up with the processes.
+  claim @outcome.timelines.size == @processes.size
+  claim every number, timeline in @outcome.timelines {
+    shows(timeline, @processes[number]) and timeline.ends_boosts_in_time(@script.timing.lease, @now)
+  }
+
+spec fn shows(timeline: Timeline, slot: Process?) -> Bool {
+  state = timeline.spans.last()?.state else :down
+  if slot is some(process) and process.last_step is not none {
+    describes(state, process)
+  } else {
+    state is :down
+  }
+}
+
+// Says that the process is down, or has nothing to wait for, or is booked for a step in time.
+spec fn Simulation.will_wake(self, id: ProcessId) -> Bool {
+  if @processes.get(id.number) is some(some(process)) {
+    process.is_idle() or any at: Time {
+      @agenda.is_due(Slot { at, id }) and process.can_sleep_until(at)
+    }
+  } else {
+    true
+  }
+}
+
+spec fn Simulation.will_wake_all(self) -> Bool {
+  every id: ProcessId { @will_wake(id) }
+}
+
 spec fn Outcome.issued(self, loan: Loan, at: Time) -> Bool {
   @renewals.has(Renewal { origin: loan.origin, priority: loan.priority, at })
 }
@@ -84,7 +122,12 @@ spec fn renewals_by(process: Process, messages: [Message]) -> [Renewal] {
 }
 
 pub fn run(script: Script, keeps_log: Bool = false) -> Outcome {
+  // A circle can't keep a loan alive: every boost, of any process, ends within one lease of a
+  // moment at which its origin was running at that priority, and lent it.
   claim result.names_only_issued_loans()
+  claim every timeline in result.timelines {
+    timeline.ends_boosts_in_time(script.timing.lease, script.end)
+  }
 
   var simulation = Simulation {
     script,
@@ -94,8 +137,15 @@ pub fn run(script: Script, keeps_log: Bool = false) -> Outcome {
     outcome: Outcome { timelines: script.members.map(_ => Timeline()) },
   }
 
-  for number in 0..script.members.size { simulation.start(ProcessId { number }) }
+  for number in 0..script.members.size {
+    invariant simulation.will_wake_all()
+
+    simulation.start(ProcessId { number })
+  }
+
   for event in script.events {
+    invariant simulation.will_wake_all()
+
     simulation.run_until(event.at)
     simulation.perform(event.action)
   }
@@ -106,9 +156,16 @@ pub fn run(script: Script, keeps_log: Bool = false) -> Outcome {
 
 // Runs every millisecond before `time` in which something is due.
 fn Simulation.run_until(edit self, time: Time) {
+  require time >= @now
+  proved require @will_wake_all()
+  claim @will_wake_all() and @now == time and @script.timing == old @script.timing
+
   while @agenda.pop_before(time) is some(turn) {
+    invariant @will_wake_all()
+
     @now = turn.at
     for id, inputs in turn.inboxes {
+      invariant every other: ProcessId { _rest.has(other) or @will_wake(other) }
       invariant every _, waiting in turn.inboxes {
         every input in waiting { @outcome.issued_all(grants_in(input)) }
       }
@@ -124,6 +181,10 @@ fn Simulation.run_until(edit self, time: Time) {
 fn Simulation.step(edit self, id: ProcessId, inputs: [Input]) {
   proved require every input in inputs { @outcome.issued_all(grants_in(input)) }
   claim every renewal in old @outcome.renewals { @outcome.renewals.has(renewal) }
+  claim @now == old @now and @script.timing == old @script.timing
+  claim every other: ProcessId {
+    if other == id or (old self).will_wake(other) { @will_wake(other) }
+  }
 
   edit process = @processes[id.number] else return
   output = process.step(@now, inputs)
@@ -147,6 +208,9 @@ fn Simulation.step(edit self, id: ProcessId, inputs: [Input]) {
 fn Simulation.send(edit self, from: ProcessId, message: Message) {
   proved require @outcome.issued_all(message.grants)
   claim identical(@outcome.renewals, old @outcome.renewals)
+  claim every id: ProcessId {
+    if (old self).will_wake(id) { @will_wake(id) }
+  }
 
   arrives = @network.transit_time(Link { from, to: message.to }).map(delay => @now + delay)
   @outcome.sent += 1
@@ -168,6 +232,8 @@ fn Simulation.tell(edit self, id: ProcessId, take input: Input) {
 }
 
 fn Simulation.perform(edit self, action: Action) {
+  claim if (old self).will_wake_all() { @will_wake_all() }
+
   match action {
     :request(id) => {
       request = @script.request(id)
@@ -196,6 +262,9 @@ fn Simulation.switch_to(edit self, tab: ProcessId) {
 }
 
 fn Simulation.start(edit self, id: ProcessId) {
+  require @processes[id.number] is none
+  claim if (old self).will_wake_all() { @will_wake_all() }
+
   @processes[id.number] = Process.new(id, @own_priority(id), @script.timing, @now)
 
   // What came earlier in this millisecond was for the process that crashed.
