@@ -58,26 +58,57 @@ higher priority is more urgent, and 0 is the lowest. `#` begins a comment.
   forgotten their withdrawal.
 
 So a loan is *valid* at a process if it has arrived, hasn't expired, isn't covered by a withdrawal
-that the process knows of, and isn't older than the process. The rules are in src/ledger.stet and
-src/process.stet. NOTES.md has the assumptions.
+that the process knows of, and isn't older than the process. The rules are in src/ledger.stet,
+src/process.stet and src/wait.stet. NOTES.md has the assumptions.
 
 ## What's proved and what's tested
-Proved of each single process, for any messages in any order:
+The proofs are about runs that finish. They don't rule out a panic, or running out of memory.
+
+**Proved of the whole network,** for any script, delays and losses (src/simulation.stet):
+- Every loan that's held or on its way was issued by its origin, which was then running, with that
+  priority as its own.
+- No boost lasts more than one lease from that moment, so no circle keeps a loan alive.
+- The clock never passes a loan's expiry, or a renewal that's due, without that process acting.
+- Each timeline keeps up with its process, and shows it as down while it's down.
+
+**Proved of each single process,** for any messages in any order (src/ledger.stet and
+src/process.stet):
 - It runs at exactly the highest of its own priority and its valid loans.
 - A loan never boosts it again once it has heard the withdrawal, or if the withdrawal dates from
   before its restart.
-- Each loan that it sends is either its own priority as of now, or a valid loan that it received,
-  with the same origin, priority and time of issue. None goes to a process that's on its path.
-- A boost is over one lease after the last urgent loan that reached it was issued.
+- Its own priority, its pending requests, and the loans and withdrawals that it knows of are exactly
+  those that its events and messages gave it. It issues a withdrawal when a request ends or its
+  priority falls, and at no other time.
+- Each loan that it sends goes through a pending request, and is either its own priority as of now,
+  or a valid loan that it received, with the same origin, priority and time of issue. None goes to a
+  process that's on its path.
+- After each step it has lent its own priority through every pending request within the last renewal
+  period, and at once if that priority changed. It has also passed on the latest loan of each origin
+  that's above its own priority. Both leave out a process that's on the loan's path.
+- It sends only withdrawals that it knows of. When one covers the latest renewal that it sent of a
+  loan, and that hasn't expired, it sends a withdrawal of it to the same process. This leaves out a
+  loan that's dated in the future.
 
-Only tested, on examples and on random scripts that are checked against plain models at every
-millisecond:
-- That these add up across the network, so that no circle keeps a loan alive.
-- That loans and withdrawals are sent when they should be, and withdrawals only then. Without loss,
-  the priorities settle to what a central scheduler would give.
-- That the timelines match the processes, and each explanation names a real origin and chain.
+**Proved of each timeline** (src/timeline.stet):
+- Each step records the priority that the process should run at, and leaves the past as it was.
+- A boost names a valid loan that the process received, and its latest renewal. When a step ends the
+  boost, the reason is true of what the process knew: that renewal had expired or been withdrawn and
+  no other was valid, or the loan was still valid but no longer needed.
 
-Reading scripts, the channels and the report's wording are tested on examples.
+**Only tested,** on random scripts that are checked against plain models at every millisecond
+(src/audit.tests). They have five processes, with crashes and with links that fail and recover.
+- That each event of the script reaches the right processes, and that the channels deliver what
+  they didn't lose. So it's only tested that a withdrawal names something that really ended, and
+  that a boost's path was a real chain of requests.
+- That urgency gets through. It crosses every link that's sound or has recovered, within a renewal
+  period plus the delays. With all links sound, the priorities settle to a central scheduler's.
+- That exactly the refused loans are listed, with true reasons, and that the totals are right.
+
+Reading scripts, the channels' delays and losses, the chart and the report's wording are tested on
+examples.
+
+**Checked on every call,** with a panic if it fails: time never goes backward, a process acts at most
+once in a millisecond, and only a process that's down is started.
 
 A script of a million requests among 100 tabs took 26 s and 750 MB. Dense waits cost more: five
 simulated seconds of 50 processes that all wait on each other took 24 s.
