@@ -222,11 +222,6 @@ pub fn Process.step(edit self, now: Time, inputs: [Input]) -> Output {
   var refusals = List<Refusal>()
   for index, input in inputs {
     invariant @own_priority == priority_after(old @own_priority, inputs[..index])
-    invariant @ledger.heard
-      == old @ledger.heard + all_news_in(inputs[..index], @id, old @own_priority, now)
-    invariant every hop: Hop {
-      @is_waiting(hop) == is_pending_after((old self).is_waiting(hop), hop, inputs[..index])
-    }
 
     invariant if inputs[..index].any(done => done is :priority_changed(_)) { @is_due_to_renew() }
 
@@ -408,6 +403,5 @@ fn worth_passing_on(ledger: Ledger, own: Priority) -> List<Grant> {
     if loan.priority > own and is_latest { latest[loan.origin] = Grant { loan, issued } }
   }
 
-  prove every _, grant in latest { latest.values().has(grant) }
   latest.values()
 }

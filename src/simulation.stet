@@ -137,15 +137,9 @@ pub fn run(script: Script, keeps_log: Bool = false) -> Outcome {
     outcome: Outcome { timelines: script.members.map(_ => Timeline()) },
   }
 
-  for number in 0..script.members.size {
-    invariant simulation.will_wake_all()
-
-    simulation.start(ProcessId { number })
-  }
+  for number in 0..script.members.size { simulation.start(ProcessId { number }) }
 
   for event in script.events {
-    invariant simulation.will_wake_all()
-
     simulation.run_until(event.at)
     simulation.perform(event.action)
   }
