@@ -30,7 +30,8 @@ pub type Process {
   // All that it has ever sent. The claims judge the process by this.
   sent: ProofOnly<List<Message>> = proof_only([]),
 }
-  claim every wait in @waits { wait.has_sent_its_loans(@sent) }
+  // What it remembers lending was really sent, through that request and in this life.
+  claim every wait in @waits { wait.has_sent_its_loans(@sent) and wait.is_sound(@ledger) }
 
   // A renewal is due no later than one period after the last one that was sent.
   claim every wait in @waits {
@@ -48,12 +49,11 @@ pub type Process {
     }
   }
 
-  claim every wait in @waits { wait.is_sound(@ledger) }
-
 pub fn Process.new(id: ProcessId, own_priority: Priority, timing: Timing, now: Time) -> Process {
   claim result.id == id and result.own_priority == own_priority
   claim result.ledger.started == now and result.ledger.lease == timing.lease
   claim result.ledger.received.size == 0 and result.ledger.heard.size == 0
+  claim result.renewal == timing.renewal and result.waits.size == 0 and result.sent.size == 0
   claim result.last_step is none and result.can_sleep_until(now)
 
   Process { id, own_priority, ledger: Ledger.new(timing.lease, now), renewal: timing.renewal }
@@ -179,7 +179,7 @@ spec fn Process.has_same_id_and_clock(self, before: Process) -> Bool {
 // withdrawal covers what was issued before its time, so it would miss what an earlier call issued.
 pub fn Process.step(edit self, now: Time, inputs: [Input]) -> Output {
   require now >= @ledger.now and @last_step != now
-  claim @id == old @id and @ledger.now == now and @last_step == now
+  claim @id == old @id and @ledger.now == now and @last_step == now and @renewal == old @renewal
   claim @ledger.lease == old @ledger.lease and @ledger.started == old @ledger.started
 
   // It takes in exactly what happened: it misses nothing, and makes nothing up.
@@ -203,6 +203,7 @@ pub fn Process.step(edit self, now: Time, inputs: [Input]) -> Output {
       and @has_passed_all_on(wait.hop)
   }
 
+  // Nothing is left to do in this millisecond.
   claim @can_sleep_until(now + 1)
 
   // A new priority is lent at once.
@@ -334,6 +335,7 @@ fn Process.lend(edit self) -> List<Message> {
   borrowed = worth_passing_on(@ledger, @own_priority)
   var messages = List<Message>()
   for index, edit wait in @waits {
+    // The requests that are done have lent all that they should.
     invariant @sent == old @sent + messages
     invariant every message in messages { @can_back(message) and (old self).may_send(message) }
     invariant every each in @waits { each.has_sent_its_loans(@sent) }
@@ -347,6 +349,7 @@ fn Process.lend(edit self) -> List<Message> {
           and every source in borrowed { has_lent(@sent, source.loan, done.hop, source.issued) })
     }
 
+    // A grant that's no longer valid has been settled, unless its request is still to come.
     invariant every each in @waits { each.is_sound(@ledger) }
     invariant every done in @waits[..index] { not done.is_over or done.has_only_valid(@ledger) }
     invariant every sent in old @sent {
