@@ -35,3 +35,18 @@ awk 'BEGIN {
   for (i = 0; i < 100000; i++) print "at " i * 20 " request r" i " a -> b\nat " i * 20 + 10 " reply r" i
 }' | "$PROGRAM" - > out
 expect_count 100000 'withdrawn, as request'
+
+# A busy minute: a tab asks net for something every 10 ms, and net asks the disk, which takes half a
+# second. Only fifty requests wait on each at a time, so this takes a second or so.
+awk 'BEGIN {
+  print "lease 20000 renew 2500\ntab t hidden 1 visible 9"
+  print "process net priority 3\nprocess disk priority 2\nat 0 switch t"
+  for (i = 0; i < 6050; i++) {
+    if (i < 6000) print "at " i * 10 " request page" i " t -> net"
+    if (i < 6000) print "at " i * 10 + 2 " request file" i " net -> disk"
+    if (i >= 50) print "at " i * 10 + 4 " reply file" i - 50 "\nat " i * 10 + 6 " reply page" i - 50
+  }
+}' > busy
+timeout 20 "$PROGRAM" busy > out || { echo "the busy minute failed, or took over 20 s"; exit 1; }
+expect_count 1 ' 60496\.\.100496  3  its own'
+expect_count 1 ' 60494\.\.100496  2  its own'
