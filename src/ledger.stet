@@ -1,5 +1,5 @@
 // One process's record of the loans that it holds, which decides the priority that it runs at.
-import ./loans { Grant, Loan, Period, Priority, Time, Withdrawal, has_expired }
+import ./loans { Basis, Grant, Loan, Period, Priority, Time, Withdrawal, has_expired }
 
 // Why a grant isn't valid.
 pub type Flaw = withdrawn(Withdrawal) | expired | older_than_process
@@ -12,8 +12,9 @@ pub type Ledger {
   // Each valid loan, and the latest time that it's known to have been issued.
   pub readonly held: Map<Loan, Time> = Map(),
 
-  // The withdrawals that may still cover a grant that hasn't expired.
-  pub readonly withdrawals: List<Withdrawal> = [],
+  // When each basis was last withdrawn, if that may still cover a grant that hasn't expired.
+  withdrawn: Map<Basis, Time> = Map(),
+  last_swept: Time = 0,
 
   // All that the process has ever been told. The claims judge the ledger by these.
   pub readonly received: ProofOnly<List<Grant>> = proof_only([]),
@@ -34,9 +35,10 @@ pub type Ledger {
   }
 
   // It makes up no withdrawal, and forgets one only when all that it covers has expired.
-  claim every withdrawal in @withdrawals { @heard.has(withdrawal) }
+  claim every basis, at in @withdrawn { @heard.has(Withdrawal { basis, at }) }
   claim every withdrawal in @heard {
-    @withdrawals.has(withdrawal) or withdrawal.at + @lease <= @now
+    (@withdrawn.get(withdrawal.basis) is some(at) and at >= withdrawal.at)
+      or withdrawal.at + @lease <= @now
   }
 
 // What "valid" means, given everything that the process has heard since it started.
@@ -85,12 +87,12 @@ pub fn Ledger.priority(self, own: Priority) -> Priority {
   highest
 }
 
-// Returns none if the grant is valid.
+// Returns none if the grant is valid. Of several withdrawals, it names the earliest.
 pub fn Ledger.flaw(self, loan: Loan, issued: Time) -> Flaw? {
   claim (result is none) == @is_valid(loan, issued)
   claim if result is some(flaw) { @has_flaw(loan, issued, flaw) }
 
-  if @withdrawals.first_where(each => each.covers(loan, issued)) is some(withdrawal) {
+  if @withdrawals_of(loan, issued).min_by(each => each.at) is some(withdrawal) {
     return :withdrawn(withdrawal)
   }
 
@@ -99,6 +101,32 @@ pub fn Ledger.flaw(self, loan: Loan, issued: Time) -> Flaw? {
   // A crash loses the withdrawals that were heard, and any of them could have covered this.
   if issued < @started { return :older_than_process }
   none
+}
+
+// The withdrawals that cover a grant. It looks up only what the loan rests on, since a busy process
+// remembers far more.
+pub fn Ledger.withdrawals_of(self, loan: Loan, issued: Time) -> List<Withdrawal> {
+  claim every withdrawal in result {
+    @heard.has(withdrawal) and takes_back(withdrawal, loan, issued)
+  }
+
+  claim result.size > 0
+    or @now >= issued + @lease
+    or every withdrawal in @heard { not takes_back(withdrawal, loan, issued) }
+
+  if @withdrawn.is_empty() { return [] }
+  var found = List<Withdrawal>()
+  if @withdrawal_after(issued, :priority_of(loan.origin)) is some(cause) { found.push(cause) }
+  for hop in loan.path {
+    if @withdrawal_after(issued, :request(hop.request)) is some(cause) { found.push(cause) }
+  }
+
+  found
+}
+
+fn Ledger.withdrawal_after(self, time: Time, basis: Basis) -> Withdrawal? {
+  at = try @withdrawn.get(basis)
+  if time < at { Withdrawal { basis, at } } else { none }
 }
 
 // Takes a grant that has arrived, or returns why it's refused.
@@ -116,25 +144,36 @@ pub fn Ledger.receive(edit self, grant: Grant) -> Flaw? {
 
 pub fn Ledger.withdraw(edit self, withdrawal: Withdrawal) {
   claim @heard == old @heard + [withdrawal]
-  claim identical(self, Ledger {
-    ..old self,
-    held: @held,
-    withdrawals: @withdrawals,
-    heard: @heard,
-  })
+  claim identical(self, Ledger { ..old self, held: @held, withdrawn: @withdrawn, heard: @heard })
 
-  @held.retain((loan, issued) => not withdrawal.covers(loan, issued))
-  @withdrawals.push_unique(withdrawal)
+  is_known = @withdrawn.get(withdrawal.basis) is some(at) and at >= withdrawal.at
+  if not is_known {
+    @held.retain((loan, issued) => not withdrawal.covers(loan, issued))
+    @withdrawn[withdrawal.basis] = withdrawal.at
+  }
+
   @heard = proof_only(@heard + [withdrawal])
 }
 
 pub fn Ledger.advance(edit self, now: Time) {
   require now >= @now
-  claim identical(self, Ledger { ..old self, now, held: @held, withdrawals: @withdrawals })
+  claim identical(self, Ledger {
+    ..old self,
+    now,
+    held: @held,
+    withdrawn: @withdrawn,
+    last_swept: @last_swept,
+  })
 
   lease = @lease
   @held.retain((_, issued) => not has_expired(issued, lease, now))
-  @withdrawals.retain(withdrawal => not has_expired(withdrawal.at, lease, now))
+
+  // Once a lease is often enough to forget, and keeps a step from visiting every withdrawal.
+  if has_expired(@last_swept, lease, now) {
+    @withdrawn.retain((_, at) => not has_expired(at, lease, now))
+    @last_swept = now
+  }
+
   @now = now
 }
 

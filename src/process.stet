@@ -3,7 +3,9 @@
 part wait
 
 import ./ledger { Flaw, Ledger, takes_back }
-import ./loans { Grant, Hop, Loan, Period, Priority, ProcessId, RequestId, Time, Withdrawal }
+import ./loans {
+  Grant, Hop, Loan, Period, Priority, ProcessId, RequestId, Time, Withdrawal, has_expired,
+}
 
 // A loan lasts for `lease`, and its origin renews it every `renewal`.
 pub data Timing { lease: Period, renewal: Period }

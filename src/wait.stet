@@ -93,8 +93,9 @@ fn Wait.update(
   borrowed: [Grant],
   renewal: Period,
 ) -> Message {
+  proved require @is_sound(ledger)
   claim @hop == old @hop and @is_over == old @is_over and result.to == @hop.to
-  claim every withdrawal in result.withdrawals { ledger.withdrawals.has(withdrawal) }
+  claim every withdrawal in result.withdrawals { ledger.heard.has(withdrawal) }
   claim every grant in result.grants { not @is_over and grant.loan.path.last() == @hop }
   claim every loan, issued in @lent {
     (old @lent).get(loan) == issued or result.grants.has(Grant { loan, issued })
@@ -114,8 +115,7 @@ fn Wait.update(
 
   // It stops tracking a grant only when that's settled, and settles each that's no longer valid.
   claim every loan, issued in old @lent {
-    issued < ledger.started
-      or ledger.now >= issued + ledger.lease
+    ledger.now >= issued + ledger.lease
       or settles(result, Grant { loan, issued })
       or (ledger.is_valid(loan, issued) and @lent.get(loan) == issued)
   }
@@ -156,10 +156,36 @@ fn Wait.pass_on(edit self, source: Grant) -> Grant? {
 
 // Forgets what was lent and is no longer valid, and returns the withdrawals that caused any of it.
 fn Wait.take_back(edit self, ledger: Ledger) -> List<Withdrawal> {
-  causes = ledger.withdrawals.filter(withdrawal => {
-    @lent.any((loan, issued) => withdrawal.covers(loan, issued))
+  proved require @is_sound(ledger)
+  claim identical(self, Wait { ..old self, lent: @lent })
+  claim every cause in result { ledger.heard.has(cause) }
+  claim every loan, issued in @lent {
+    (old @lent).get(loan) == issued and ledger.is_valid(loan, issued)
+  }
+
+  claim every loan, issued in old @lent {
+    @lent.get(loan) == issued
+      or ledger.now >= issued + ledger.lease
+      or any cause in result { takes_back(cause, loan, issued) }
+  }
+
+  var causes = List<Withdrawal>()
+  for loan, issued in @lent {
+    invariant every cause in causes { ledger.heard.has(cause) }
+    invariant every seen, time in @lent {
+      _rest.has(seen)
+        or ledger.now >= time + ledger.lease
+        or ledger.is_valid(seen, time)
+        or any cause in causes { takes_back(cause, seen, time) }
+    }
+
+    for cause in ledger.withdrawals_of(loan, issued) { causes.push_unique(cause) }
+  }
+
+  @lent.retain((loan, issued) => {
+    not has_expired(issued, ledger.lease, ledger.now)
+      and not causes.any(cause => cause.covers(loan, issued))
   })
 
-  @lent.retain((loan, issued) => ledger.flaw(loan, issued) is none)
   causes
 }
