@@ -85,6 +85,13 @@ test "nor does a late renewal that took another path" {
   expect priorities("d", "{diamond}; at 120 cancel ab") == "0=2 10=9 130=2"
 }
 
+test "nor does one whose withdrawal is lost or slow, once the tab's lower priority has arrived" {
+  // The renewal of time 100 arrives at 450, and the hidden tab's renewal of time 250 at 255.
+  events = "at 0 request ab a -> b; at 100 link a -> b delay 350; "
+    + "at 101 link a -> b {each("loss 100%", "delay 900")}; at 150 switch z; at 151 link a -> b"
+  expect priorities("b", events) == "0=2 5=9 255=2"
+}
+
 test "a renewal that arrives both withdrawn and expired counts as expired" {
   delay = each(400, 420, 460)
   events = "at 0 request ab a -> b; at 100 link a -> b delay {delay}; at 101 link a -> b"
