@@ -254,6 +254,35 @@ test "a withdrawal is only ever sent for something that ended at that time" (see
   }
 }
 
+// This goes by the script and the loans that arrived, whatever became of the withdrawals. An origin
+// that has crashed since can't know that it lowered its priority.
+fn expect_no_outdated_boosts(script: Script) {
+  outcome = simulation.run(script, keeps_log: true)
+  real = true_withdrawals(script)
+  facts = history(script)
+  for now in 0..script.end {
+    for number in 0..population {
+      :boosted(boost) = state_at(outcome, number, now) else continue
+      origin = boost.loan.origin
+      for newer in grants_arrived(outcome, ProcessId { number }, now) {
+        if newer.loan.origin != origin or newer.issued <= boost.issued { continue }
+        started = facts[newer.issued].started[origin.number]
+        expect not real.any(fall => {
+          fall.basis == :priority_of(origin)
+            and max(boost.issued, started) < fall.at <= newer.issued
+        })
+      }
+    }
+  }
+}
+
+test "rule 3: no loan outlasts newer word from an origin that has lowered its priority since" (
+  seed: Int,
+) {
+  expect_no_outdated_boosts(stormy_script(seed))
+  expect_no_outdated_boosts(crowded_script(seed))
+}
+
 // `to` is the first millisecond after the boost.
 fn expect_true_ending(script: Script, outcome: Outcome, id: ProcessId, boost: Boost, to: Int) {
   expect (boost.ending is :still_held) == (to == script.end)

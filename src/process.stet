@@ -166,6 +166,18 @@ spec fn Process.may_send(self, message: Message) -> Bool {
     and every withdrawal in message.withdrawals { @ledger.heard.has(withdrawal) }
 }
 
+// Says that whoever gets a loan in this message also learns of each fall in its origin's priority
+// that the sender has heard of, or of a later one, unless all that it covers has expired.
+spec fn tells_of_falls(message: Message, ledger: Ledger) -> Bool {
+  every grant in message.grants {
+    every fall in ledger.heard {
+      fall.basis != :priority_of(grant.loan.origin)
+        or ledger.now >= fall.at + ledger.lease
+        or any told in message.withdrawals { told.basis == fall.basis and told.at >= fall.at }
+    }
+  }
+}
+
 spec fn Process.is_due_to_renew(self) -> Bool {
   every wait in @waits { wait.renew_at <= @ledger.now }
 }
@@ -219,6 +231,9 @@ pub fn Process.step(edit self, now: Time, inputs: [Input]) -> Output {
       @ledger.is_valid(grant.loan, grant.issued) or is_settled(@sent, @ledger, message.to, grant)
     }
   }
+
+  // No loan gets ahead of the news that its origin lowered its priority.
+  claim every message in result.messages { tells_of_falls(message, @ledger) }
 
   @last_step = now
   @ledger.advance(now)
