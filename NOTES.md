@@ -5,8 +5,11 @@
   machine, so here they all read one monotonic clock. A loan's expiry is then a fixed time, which
   neither a slow channel nor another trip around a circle can move.
 - **When is a loan "withdrawn", if the withdrawal is late or lost?** Here it's withdrawn at a process
-  from the moment that the process hears so. Until then the process can't tell a late renewal from
-  a good one, and may take it. Rule 2 bounds that: the loan ends within one lease of the withdrawal.
+  from the moment that the process hears so. It hears of a fall in priority with any later loan of
+  that origin, unless the origin has crashed since. Of a cancelled request it hears once or never.
+  Until it hears, it may take a late renewal, even after the boost had expired. Rule 2 bounds that:
+  the loan ends within one lease of the withdrawal. Resending withdrawals would make this rarer, at
+  the cost of more messages, but nothing can rule it out on a channel that may lose them all.
 
 ## Rules that must always hold
 1. A process runs at exactly the highest of its own priority and its valid loans.
@@ -20,7 +23,9 @@
 ## Other rules
 - Only loans and withdrawals cross the lossy channels. Requests and replies happen when the script
   says.
-- A withdrawal is sent once. If it's lost, the loan ends by expiring.
+- A withdrawal is never sent again by itself. If it's lost, and no later loan brings it, the loan
+  ends by expiring.
+- If several withdrawals cover a loan, the report names one of them.
 - A loan that expired, but wasn't withdrawn, comes back with the next renewal that arrives.
 - A boost is unbroken only if the lease covers the renewal period plus the delays along the path,
   and it never reaches further than one lease of delay. Scripts may set timings that break this.

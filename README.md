@@ -53,7 +53,8 @@ higher priority is more urgent, and 0 is the lowest. `#` begins a comment.
 - **Expire.** A loan ends one lease after its origin issued it. Nobody else can change that time.
 - **Withdraw.** When a request ends or an origin's priority drops, a withdrawal names that cause and
   its time, and follows the loans that rested on it. A process remembers it until all that it covers
-  has expired, so a late renewal is refused by whatever path it comes.
+  has expired, so a late renewal is refused by whatever path it comes. For one lease after a drop in
+  priority, every loan of that origin carries the withdrawal too, in case the first was lost or slow.
 - **Restart.** A process refuses loans that were issued before it started, since it may have
   forgotten their withdrawal.
 
@@ -88,6 +89,8 @@ src/process.stet):
 - It sends only withdrawals that it knows of. When one covers the latest renewal that it sent of a
   loan, and that hasn't expired, it sends a withdrawal of it to the same process. This leaves out a
   loan that's dated in the future.
+- With each loan it sends the latest drop in that origin's priority that it knows of, if that was
+  within the last lease.
 
 **Proved of each timeline** (src/timeline.stet):
 - Each step records the priority that the process should run at, and leaves the past as it was.
@@ -102,6 +105,8 @@ src/process.stet):
   that a boost's path was a real chain of requests.
 - That urgency gets through. It crosses every link that's sound or has recovered, within a renewal
   period plus the delays. With all links sound, the priorities settle to a central scheduler's.
+- That a loan from before a drop in priority never boosts a process that has had one from after it,
+  by any path. This leaves out an origin that crashed in between.
 - That exactly the refused loans are listed, with true reasons, and that the totals are right.
 
 Reading scripts, the channels' delays and losses, the chart and the report's wording are tested on

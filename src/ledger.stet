@@ -1,5 +1,5 @@
 // One process's record of the loans that it holds, which decides the priority that it runs at.
-import ./loans { Basis, Grant, Loan, Period, Priority, Time, Withdrawal, has_expired }
+import ./loans { Basis, Grant, Loan, Period, Priority, ProcessId, Time, Withdrawal, has_expired }
 
 // Why a grant isn't valid.
 pub type Flaw = withdrawn(Withdrawal) | expired | older_than_process
@@ -124,7 +124,19 @@ pub fn Ledger.withdrawals_of(self, loan: Loan, issued: Time) -> List<Withdrawal>
   found
 }
 
-fn Ledger.withdrawal_after(self, time: Time, basis: Basis) -> Withdrawal? {
+// The origin's latest fall in priority, unless all that it covers has expired.
+pub fn Ledger.recent_fall(self, origin: ProcessId) -> Withdrawal? {
+  claim if result is some(fall) { @heard.has(fall) and fall.basis == :priority_of(origin) }
+  claim every fall in @heard {
+    fall.basis != :priority_of(origin)
+      or @now >= fall.at + @lease
+      or (result is some(latest) and latest.at >= fall.at)
+  }
+
+  @withdrawal_after(@now - @lease, :priority_of(origin))
+}
+
+fn Ledger.withdrawal_after(self, time: Int, basis: Basis) -> Withdrawal? {
   at = try @withdrawn.get(basis)
   if time < at { Withdrawal { basis, at } } else { none }
 }

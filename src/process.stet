@@ -337,6 +337,7 @@ fn Process.lend(edit self) -> List<Message> {
   claim @sent == old @sent + result
   claim every hop: Hop { @is_waiting(hop) == (old self).is_waiting(hop) }
   claim every message in result { @can_back(message) and @may_send(message) }
+  claim every message in result { tells_of_falls(message, @ledger) }
   claim every wait in @waits { @ledger.now < wait.renew_at and @has_passed_all_on(wait.hop) }
   claim if (old self).is_due_to_renew() {
     every wait in @waits { wait.renew_at == @ledger.now + @renewal }

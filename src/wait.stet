@@ -125,6 +125,8 @@ fn Wait.update(
     @lent.get(grant.loan) == grant.issued or settles(result, grant)
   }
 
+  claim tells_of_falls(result, ledger)
+
   withdrawals = @take_back(ledger)
   var grants = List<Grant>()
   if not @is_over {
@@ -134,11 +136,38 @@ fn Wait.update(
     }
 
     for source in borrowed {
+      invariant every grant in grants {
+        @lent.get(grant.loan) is some(issued)
+          and issued >= grant.issued
+          and grants.has(Grant { loan: grant.loan, issued })
+      }
+
       if @pass_on(source) is some(grant) { grants.push(grant) }
     }
   }
 
-  Message { to: @hop.to, withdrawals, grants }
+  with_falls(Message { to: @hop.to, withdrawals, grants }, ledger)
+}
+
+// The first word of a fall in priority may be lost or slow, so the origin's later loans repeat it.
+// Otherwise a late renewal of the old priority could be taken after one of the new.
+fn with_falls(take message: Message, ledger: Ledger) -> Message {
+  claim tells_of_falls(result, ledger)
+  claim result.to == (old message).to and result.grants == (old message).grants
+  claim every withdrawal in (old message).withdrawals { result.withdrawals.has(withdrawal) }
+  claim every withdrawal in result.withdrawals {
+    (old message).withdrawals.has(withdrawal) or ledger.heard.has(withdrawal)
+  }
+
+  for index, grant in message.grants {
+    invariant every done in message.grants[..index] {
+      if ledger.recent_fall(done.loan.origin) is some(fall) { message.withdrawals.has(fall) }
+    }
+
+    if ledger.recent_fall(grant.loan.origin) is some(fall) { message.withdrawals.push_unique(fall) }
+  }
+
+  message
 }
 
 // Extends a grant through this request. Returns none if that has been sent already, or if it would
