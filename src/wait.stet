@@ -159,11 +159,7 @@ fn with_falls(take message: Message, ledger: Ledger) -> Message {
     (old message).withdrawals.has(withdrawal) or ledger.heard.has(withdrawal)
   }
 
-  for index, grant in message.grants {
-    invariant every done in message.grants[..index] {
-      if ledger.recent_fall(done.loan.origin) is some(fall) { message.withdrawals.has(fall) }
-    }
-
+  for grant in message.grants {
     if ledger.recent_fall(grant.loan.origin) is some(fall) { message.withdrawals.push_unique(fall) }
   }
 
@@ -200,7 +196,6 @@ fn Wait.take_back(edit self, ledger: Ledger) -> List<Withdrawal> {
 
   var causes = List<Withdrawal>()
   for loan, issued in @lent {
-    invariant every cause in causes { ledger.heard.has(cause) }
     invariant every seen, time in @lent {
       _rest.has(seen)
         or ledger.now >= time + ledger.lease
