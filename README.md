@@ -76,7 +76,7 @@ The proofs are about runs that finish. They don't rule out a panic, or running o
 src/process.stet):
 - It runs at exactly the highest of its own priority and its valid loans.
 - A loan never boosts it again once it has heard the withdrawal, or if the withdrawal dates from
-  before its restart.
+  before its restart. Until it hears, a late renewal can boost it.
 - Its own priority, its pending requests, and the loans and withdrawals that it knows of are exactly
   those that its events and messages gave it. It issues a withdrawal when a request ends or its
   priority falls, and at no other time.
@@ -102,9 +102,10 @@ src/process.stet):
 (src/audit.tests). They have five processes, with crashes and with links that fail and recover.
 - That each event of the script reaches the right processes, and that the channels deliver what
   they didn't lose. So it's only tested that a withdrawal names something that really ended, and
-  that a boost's path was a real chain of requests.
+  that each request on a boost's path was pending when the loan went through it.
 - That urgency gets through. It crosses every link that's sound or has recovered, within a renewal
-  period plus the delays. With all links sound, the priorities settle to a central scheduler's.
+  period plus the delays of the last event. With all links sound, the priorities settle to a central
+  scheduler's. Until then a boost may dip, as NOTES.md says.
 - That a loan from before a drop in priority never boosts a process that has had one from after it,
   by any path. This leaves out an origin that crashed in between.
 - That exactly the refused loans are listed, with true reasons, and that the totals are right.
@@ -115,5 +116,14 @@ examples.
 **Checked on every call,** with a panic if it fails: time never goes backward, a process acts at most
 once in a millisecond, and only a process that's down is started.
 
-A script of a million requests among 100 tabs took 26 s and 750 MB. Dense waits cost more: five
-simulated seconds of 50 processes that all wait on each other took 24 s.
+## Speed
+Requests that have ended don't slow a run down (test/ended.sh), but pending ones do. A process
+passes loans on through each of its own requests, so the time grows with the square of the number
+that are pending at once, or faster.
+
+| Script | Took |
+|-|-|
+| A million requests among 100 tabs, 50 at a time | 4 s and 480 MB |
+| Ten simulated seconds, with 300 requests waiting on net and 300 of net's on the disk | 10 s |
+| Five simulated seconds of 50 processes that all wait on each other | 17 s |
+| 100,000 requests of one process, all pending at once | 51 s |
