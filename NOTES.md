@@ -6,7 +6,7 @@
   neither a slow channel nor another trip around a circle can move.
 - **When is a loan "withdrawn", if the withdrawal is late or lost?** Here it's withdrawn at a process
   from the moment that the process hears so. It hears of a fall in priority with any later loan of
-  that origin, unless the origin has crashed since. Of a cancelled request it hears once or never.
+  that origin, unless the origin has crashed since. A request's withdrawal isn't repeated.
   Until it hears, it may take a late renewal, even after the boost had expired. Rule 2 bounds that:
   the loan ends within one lease of the withdrawal. Resending withdrawals would make this rarer, at
   the cost of more messages, but nothing can rule it out on a channel that may lose them all.

@@ -103,9 +103,9 @@ src/process.stet):
 - That each event of the script reaches the right processes, and that the channels deliver what
   they didn't lose. So it's only tested that a withdrawal names something that really ended, and
   that each request on a boost's path was pending when the loan went through it.
-- That urgency gets through. It crosses every link that's sound or has recovered, within a renewal
-  period plus the delays of the last event. With all links sound, the priorities settle to a central
-  scheduler's. Until then a boost may dip, as NOTES.md says.
+- That urgency gets through. It crosses every link that's sound or has recovered, once nothing has
+  changed for a renewal period plus the delays. Until then a boost may dip, as NOTES.md says. With
+  all links sound, the priorities settle to a central scheduler's.
 - That a loan from before a drop in priority never boosts a process that has had one from after it,
   by any path. This leaves out an origin that crashed in between.
 - That exactly the refused loans are listed, with true reasons, and that the totals are right.
