@@ -1,23 +1,7 @@
 # Notes
 
 ## Open questions
-- **Do the processes share a clock?** The spec doesn't say. They are one browser's processes on one
-  machine, so here they all read one monotonic clock. A loan's expiry is then a fixed time, which
-  neither a slow channel nor another trip around a circle can move.
-- **When is a loan "withdrawn", if the withdrawal is late or lost?** Here it's withdrawn at a process
-  from the moment that the process hears so. It hears of a fall in priority with any later loan of
-  that origin, unless the origin has crashed since. A request's withdrawal isn't repeated.
-  Until it hears, it may take a late renewal, even after the boost had expired. Rule 2 bounds that:
-  the loan ends within one lease of the withdrawal. Resending withdrawals would make this rarer, at
-  the cost of more messages, but nothing can rule it out on a channel that may lose them all.
-- **May a boost dip when one of two paths ends?** Here it may. A process passes on only one path for
-  each renewal of an origin. If the withdrawal of that path gets to the far end before the other
-  path does, the priority there falls until it arrives, though the origin waited throughout. Passing
-  on every path would prevent that, but can take exponentially many messages.
-- **Should timings that can't keep a boost up be refused?** Here they're played with no warning. A
-  boost is unbroken only if the lease covers the renewal period plus the delays along the path, and
-  it never reaches further than one lease of delay. With the defaults, it flickers beyond 60 hops
-  and stops at 79.
+None.
 
 ## Rules that must always hold
 1. A process runs at exactly the highest of its own priority and its valid loans.
@@ -27,8 +11,25 @@
    everyone who is waiting on it, directly or through other running processes.
 5. Every boost is explained, and truly: the origin that it names had that priority, and each
    request on the path was pending when the loan went through it, though maybe not all at once.
+6. Each millisecond that a process is low or high lies in exactly one gap, with a true path and
+   cause, and no other millisecond does.
+7. Measuring changes nothing: a seed gives the same run with or without `--gaps` or `--seeds`,
+   whichever seeds came before. A run without them does none of their work.
+8. The time that measuring takes grows with events and messages, and not with milliseconds.
 
 ## Other rules
+- **One shared clock.** All the processes read one monotonic clock. A loan's expiry is a fixed time,
+  which neither a slow channel nor another trip around a circle can move.
+- **Withdrawn once heard.** A loan is withdrawn at a process from the moment that the process hears
+  so. It hears of a fall in priority with any later loan of that origin, unless the origin has
+  crashed since. Until it hears, it may take a late renewal, even after the boost had expired. Rule
+  2 bounds that: the loan ends within one lease of the withdrawal.
+- **A boost may dip.** A process passes on only one path for each renewal of an origin. If the
+  withdrawal of that path gets to the far end before another path does, the priority there falls
+  until it arrives, though the origin waited throughout.
+- **Any timings are played,** with no warning. A boost is unbroken only if the lease covers the
+  renewal period plus the delays along the path, and it never reaches further than one lease of
+  delay. With the defaults, it flickers beyond 60 hops and stops at 79.
 - Only loans and withdrawals cross the lossy channels. Requests and replies happen when the script
   says.
 - A withdrawal is never sent again by itself. If it's lost, and no later loan brings it, the loan
@@ -52,3 +53,11 @@
 - The chart has eight heights, so with more priorities than that, a small boost may not show there.
   Nor does a crash that fills no whole column. The timelines have both.
 - If a setting is given twice, the later one counts. A network's delay and loss are two settings.
+- A process that's down is neither low nor high, and no chain of pending requests leads through it.
+- A message lends through a request if it goes from that request's waiter to its receiver, with a
+  loan whose path ends in that request. What the receiver passes on doesn't count.
+- A loan is issued after its millisecond's events, so a restart in that millisecond doesn't make it
+  `forgotten`. One that arrived while its receiver was down is `forgotten`, until it has expired.
+- If several events end a request in one millisecond, the cause is the first of them in the script.
+- A gap that's still open when the run ends is cut off there.
+- The ends of a `--seeds` range are plain digits, with no sign. Like any seed, they're below 2^63.
