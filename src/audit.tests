@@ -68,7 +68,7 @@ fn stormy_script(seed: Int) -> Script {
 }
 
 // What is really so in one millisecond, going by the script alone.
-data Facts {
+pub data Facts {
   own: List<Int?>,  // none for a process that's down
   started: List<Int>,
   pending: Set<Int>,
@@ -117,7 +117,7 @@ fn facts_at(script: Script, now: Int) -> Facts {
   Facts { own, started, pending, faulty, last_event }
 }
 
-fn history(script: Script) -> List<Facts> {
+pub fn history(script: Script) -> List<Facts> {
   List.filled_by(script.end, now => facts_at(script, now))
 }
 
@@ -352,7 +352,7 @@ fn expect_true_boosts(script: Script) {
 }
 
 // Times are so short that expiries, renewals and withdrawals often fall in the same millisecond.
-fn crowded_script(seed: Int) -> Script {
+pub fn crowded_script(seed: Int) -> Script {
   random_script(seed, "lease 5 renew 2\nnetwork delay 1..4 loss 20%", :crashes_and_links, 6)
 }
 

@@ -29,5 +29,9 @@ pub data Script {
   end: Time = 0,             // The first millisecond that isn't run, which is after every event.
 }
 
+pub fn Member.own_priority(self, is_visible: Bool) -> Priority {
+  if is_visible and @visible_priority is some(priority) { priority } else { @priority }
+}
+
 pub fn Script.member(self, id: ProcessId) -> read Member { @members[id.number] }
 pub fn Script.request(self, id: RequestId) -> read Request { @requests[id.number] }

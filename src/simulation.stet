@@ -266,10 +266,5 @@ fn Simulation.start(edit self, id: ProcessId) {
 }
 
 fn Simulation.own_priority(self, id: ProcessId) -> Priority {
-  member = @script.member(id)
-  if @visible_tab == id and member.visible_priority is some(priority) {
-    priority
-  } else {
-    member.priority
-  }
+  @script.member(id).own_priority(@visible_tab == id)
 }
