@@ -63,7 +63,7 @@ fn random_script(seed: Int, settings: Str, mishaps: Mishaps, pause: Int) -> Scri
 }
 
 // Delays of up to a lease, so that many renewals are late.
-fn stormy_script(seed: Int) -> Script {
+pub fn stormy_script(seed: Int) -> Script {
   random_script(seed, "lease 30 renew 8\nnetwork delay 1..30 loss 20%", :crashes_and_links, 35)
 }
 
@@ -121,7 +121,7 @@ pub fn history(script: Script) -> List<Facts> {
   List.filled_by(script.end, now => facts_at(script, now))
 }
 
-fn state_at(outcome: Outcome, number: Int, now: Int) -> State {
+pub fn state_at(outcome: Outcome, number: Int, now: Int) -> State {
   span = outcome.timelines[number].spans.last_where(span => span.from <= now)
   span?.state else panic("a timeline begins at 0")
 }

@@ -1,5 +1,6 @@
 // A value that changes over time.
 import ./loans { Time }
+import ./window { Window }
 
 // The value holds from this time until the next entry's.
 pub data Entry<T> { from: Time, value: T }
@@ -14,4 +15,11 @@ pub fn History.record<T>(edit self, from: Time, take value: T) {
 
   if @entries.last()?.from == from { _ = @entries.pop() }
   @entries.push(Entry { from, value })
+}
+
+// Returns none before the first entry.
+pub fn History.value_in<T>(self, edit window: Window) -> read T? {
+  from self
+
+  window.latest(@entries, entry => entry.from)?.value
 }

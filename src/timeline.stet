@@ -2,6 +2,7 @@
 import ./ledger { Flaw, Ledger }
 import ./loans { Loan, Priority, Time }
 import ./process { Process }
+import ./window { Window }
 
 pub type Ending =
   | still_held
@@ -29,6 +30,12 @@ pub fn Timeline.new() -> Timeline {
   claim result.spans.size == 0
 
   Timeline {}
+}
+
+pub fn Timeline.state_in(self, edit window: Window) -> read State {
+  from self
+
+  window.latest(@spans, span => span.from)?.state else panic("a timeline begins at 0")
 }
 
 // Returns none while the process is down.
