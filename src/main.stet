@@ -8,6 +8,7 @@ import ./chart
 import ./parser
 import ./report
 import ./script { Script }
+import ./seeds { SeedRange }
 import ./simulation
 
 // Plays a script of requests, tab switches and crashes, and explains each process's priority.
@@ -15,9 +16,12 @@ data Options {
   script: cli.FileOrDash,  // the script, or - for standard input
   seed: Int?,              // choose delays and losses by this seed, in place of the script's
   messages: Bool,          // also list every message, and what became of it
+  seeds: SeedRange?,       // play each of these seeds, and only sum up how the runs differ
 }
+  where seeds is none or (seed is none and not messages),
+    "--seeds can't be used with --seed or --messages"
 
-Options is cli.Cli { script as "SCRIPT" }
+Options is cli.Cli { script as "SCRIPT", seeds as "--seeds A..B" }
 
 fn play(script: Script, lists_messages: Bool) -> Text {
   outcome = simulation.run(script, keeps_log: lists_messages)
@@ -43,7 +47,13 @@ fn main() -> u8 {
   }
 
   if options.seed is some(seed) { script.seed = seed }
-  io.with_stdout(add => add(play(script, options.messages))) catch e {
+  output = if options.seeds is some(range) {
+    report.survey(script, seeds.survey(script, range))
+  } else {
+    play(script, options.messages)
+  }
+
+  io.with_stdout(add => add(output)) catch e {
     return io.report(3, "urgency: the output is incomplete: {e}")
   }
 

@@ -1,6 +1,7 @@
 // These tests run the real main on a simulated machine.
 import server/scenarios { CommandResult, run_command }
 
+const chain: [u8] = embed "../examples/chain.txt"
 const late: [u8] = embed "../examples/late.txt"
 
 fn with_tool(scene: fn()) { scenarios.run(main, autostart: false, files: [], scene) }
@@ -184,5 +185,81 @@ test "a mistake in the script exits with 1, and a file that can't be read with 2
       == CommandResult { exit_code: 1, stderr: "urgency: the script isn't UTF-8\n" }
     expect run_command("x")
       == CommandResult { exit_code: 2, stderr: "urgency: \"x\": no such file or folder\n" }
+  })
+}
+
+test "--seeds sums up a run for each seed, in place of the script's" with scenarios {
+  input = """
+    network delay 5..20 loss 10%
+    seed 99
+    tab news hidden 1 visible 9
+    tab mail hidden 1 visible 9
+    process net priority 3
+    process disk priority 2
+    at 0 switch news
+    at 100 request page news -> net
+    at 150 request cache net -> disk
+    at 600 switch mail
+    at 800 reply cache
+    at 850 reply page
+    at 1000 end
+    """
+  expected = """
+    news low: median 0, p95 0, worst 0 (seed 1)
+    news high: median 0, p95 0, worst 0 (seed 1)
+    mail low: median 0, p95 0, worst 0 (seed 1)
+    mail high: median 0, p95 0, worst 0 (seed 1)
+    net low: median 14, p95 119, worst 206 (seed 40)
+    net high: median 12, p95 20, worst 119 (seed 23)
+    disk low: median 16, p95 170, worst 273 (seed 38)
+    disk high: median 28, p95 200, worst 200 (seed 3)
+    messages sent: median 22, p95 22, worst 22 (seed 1)
+
+    """
+  with_tool(() => {
+    expect run_command("- --seeds 1..40", input: input) == CommandResult { stdout: expected }
+  })
+}
+
+test "--seeds takes any seed from 0, and prints no commas" with scenarios {
+  input = "lease 9 renew 1\nprocess a priority 5\nprocess b priority 1\nnetwork loss 100%\n"
+    + "at 0 request r a -> b\nat 1200 end"
+  seed = each(0, Int.max_value())
+  expected = """
+    a low: median 0, p95 0, worst 0 (seed {seed})
+    a high: median 0, p95 0, worst 0 (seed {seed})
+    b low: median 1200, p95 1200, worst 1200 (seed {seed})
+    b high: median 0, p95 0, worst 0 (seed {seed})
+    messages sent: median 1200, p95 1200, worst 1200 (seed {seed})
+
+    """
+  with_tool(() => {
+    expect run_command("- --seeds {seed}..{seed}", input: input)
+      == CommandResult { stdout: expected }
+  })
+}
+
+test "--seeds refuses a bad range, and the options that are about one run" with scenarios {
+  rest = each(
+    "5",
+    "1..",
+    "..5",
+    "a..b",
+    "1...5",
+    "1..2..3",
+    "-1..5",
+    "+1..5",
+    "1.0..2",
+    "5..4",
+    "0..100000",
+    "0..9223372036854775807",
+    "9223372036854775807..9223372036854775808",
+    "1..5 --seed 3",
+    "1..5 --messages",
+  )
+  with_tool(() => {
+    scenarios.write_file("chain.txt", chain)
+    refusal = run_command("chain.txt --seeds {rest}")
+    expect refusal.exit_code == 2 and refusal.stdout == "" and refusal.stderr.contains("--seeds")
   })
 }

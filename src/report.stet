@@ -2,6 +2,7 @@
 import unicode
 import ./loans { Loan }
 import ./script { Script }
+import ./seeds { Spread, Survey }
 import ./simulation { Outcome }
 import ./timeline { Boost, Timeline }
 import ./wording
@@ -87,4 +88,18 @@ pub fn messages(script: Script, outcome: Outcome) -> Text {
 pub fn totals(script: Script, outcome: Outcome) -> Text {
   "Seed {script.seed}: {outcome.sent.with_noun("message")} sent, {outcome.lost.with_commas()} lost. "
     + "{outcome.expired_on_arrival.with_noun("loan")} expired on the way.\n"
+}
+
+pub fn survey(script: Script, found: Survey) -> Text {
+  var text = ""
+  for number, member in script.members {
+    text.add("{member.name} low: {spread(found.low[number])}\n")
+    text.add("{member.name} high: {spread(found.high[number])}\n")
+  }
+
+  text + "messages sent: {spread(found.sent)}\n"
+}
+
+fn spread(found: Spread) -> Text {
+  "median {found.median}, p95 {found.p95}, worst {found.worst} (seed {found.seed})"
 }
