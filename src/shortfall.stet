@@ -1,0 +1,76 @@
+// Says why a due priority hasn't got through a request.
+import ./history { History }
+import ./loans { Hop, Period, Priority, Time }
+import ./script { Script }
+import ./simulation { Transmission }
+import ./window { Window }
+
+pub type Shortfall = unsent | lost | delayed | expired | forgotten | withdrawn
+
+// A loan, and the message that it was in. `arrives` is none if that was lost.
+data Lending { sent: Time, issued: Time, arrives: Time? }
+
+pub type Lendings {
+  lease: Period,
+
+  // For each request, the last lending of each priority.
+  by_request: List<Map<Priority, History<Lending>>>,
+
+  // For each process, when it last restarted.
+  restarts: List<History<Time>>,
+}
+
+pub fn Lendings.new(script: Script, log: [Transmission]) -> Lendings {
+  var by_request = script.requests.map(_ => Map<Priority, History<Lending>>())
+  for transmission in log {
+    for grant in transmission.message.grants {
+      hop = grant.loan.path.last() else panic("a loan is sent through a request")
+      lending = Lending {
+        sent: transmission.sent,
+        issued: grant.issued,
+        arrives: transmission.arrives,
+      }
+
+      edit history = by_request[hop.request.number].get_or_insert(grant.loan.priority, History())
+      if lending.supersedes(history.entries.last()?.value) { history.record(lending.sent, lending) }
+    }
+  }
+
+  var restarts = script.members.map(_ => History<Time>())
+  for event in script.events {
+    if event.action is :restart(id) { restarts[id.number].record(event.at, event.at) }
+  }
+
+  Lendings { lease: script.timing.lease, by_request, restarts }
+}
+
+// At most one message goes through a request in a millisecond, so `sent` tells them apart.
+fn Lending.supersedes(self, other: Lending?) -> Bool {
+  earlier = other else return true
+  (@sent, @issued) > (earlier.sent, earlier.issued)
+}
+
+// The latest issued loan of at least this priority, in the last message that had one.
+fn Lendings.last_in(self, edit window: Window, hop: Hop, least: Priority) -> Lending? {
+  var last: Lending? = none
+  for priority, history in @by_request[hop.request.number] {
+    if priority >= least and history.value_in(edit window) is some(lending) {
+      if lending.supersedes(last) { last = lending }
+    }
+  }
+
+  last
+}
+
+// The hop's receiver runs below `due`.
+pub fn Lendings.shortfall_in(self, edit window: Window, hop: Hop, due: Priority) -> Shortfall {
+  lending = @last_in(edit window, hop, due) else return :unsent
+  arrives = lending.arrives else return :lost
+  if not window.has_reached(arrives) { return :delayed }
+  if window.has_reached(lending.issued + @lease) { return :expired }
+  if @restarts[hop.to.number].value_in(edit window) is some(at) and at > lending.issued {
+    return :forgotten
+  }
+
+  :withdrawn
+}
