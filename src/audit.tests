@@ -67,6 +67,34 @@ pub fn stormy_script(seed: Int) -> Script {
   random_script(seed, "lease 30 renew 8\nnetwork delay 1..30 loss 20%", :crashes_and_links, 35)
 }
 
+// Requests keep ending and the tabs are alike, so an event often changes a chain and not what's
+// due. Renewals are further apart than a lease, so a loan that has ended isn't soon replaced.
+pub fn tangled_script(seed: Int) -> Script {
+  var rng = random.new(seed), open = List<Int>(), now = 0
+  var text = "lease 40 renew 50\nnetwork delay 1..12 loss 10%\nseed {seed}\n"
+  for number in 0..population { text.add("tab p{number} hidden 1 visible 9\n") }
+  for count in 0..80 {
+    now += rng.below(6)
+    (one, other) = (rng.below(population), rng.below(population))
+    match rng.below(20) {
+      0 => text.add("at {now} crash p{one}\nat {now} restart p{one}\n")
+      1..=3 => text.add("at {now} switch p{one}\n")
+      4..=11 if open.size > 6 => {
+        ending = "at {now} {if one < 3 { "reply" } else { "cancel" }} r"
+        longer = "{text}{ending}{open.swap_remove(rng.below(open.size))}\n"
+        _ = parser.parse(longer) catch _ { continue }  // Its waiter may have crashed.
+        text = longer
+      }
+      else => {
+        text.add("at {now} request r{count} p{one} -> p{other}\n")
+        open.push(count)
+      }
+    }
+  }
+
+  parser.parse(text)
+}
+
 // What is really so in one millisecond, going by the script alone.
 pub data Facts {
   own: List<Int?>,  // none for a process that's down
@@ -126,14 +154,14 @@ pub fn state_at(outcome: Outcome, number: Int, now: Int) -> State {
   span?.state else panic("a timeline begins at 0")
 }
 
-fn is_withdrawn(grant: Grant, withdrawal: Withdrawal) -> Bool {
+pub fn is_withdrawn(grant: Grant, withdrawal: Withdrawal) -> Bool {
   bases = grant.loan.path.map(hop => loans.Basis.request(hop.request))
   grant.issued < withdrawal.at
     and (bases.has(withdrawal.basis) or withdrawal.basis == :priority_of(grant.loan.origin))
 }
 
 // Every withdrawal that has come to a process, in this life or an earlier one, and its own replies.
-fn withdrawals_known(
+pub fn withdrawals_known(
   script: Script,
   outcome: Outcome,
   id: ProcessId,
@@ -156,7 +184,7 @@ fn withdrawals_known(
 }
 
 // Every grant that has come to a process, whether it was valid or not.
-fn grants_arrived(outcome: Outcome, id: ProcessId, now: Int) -> List<Grant> {
+pub fn grants_arrived(outcome: Outcome, id: ProcessId, now: Int) -> List<Grant> {
   outcome.log
     .filter(sent => sent.message.to == id and sent.arrives is some(at) and at <= now)
     .flat_map(sent => sent.message.grants)

@@ -57,8 +57,7 @@ pub fn plain_due(script: Script, facts: Facts, id: ProcessId) -> Loan {
   best else panic("a process counts itself")
 }
 
-test "each running process is due what a search of every chain finds" (seed: Int) {
-  script = audit.crowded_script(seed)
+fn expect_true_dues(script: Script) {
   found = histories(script)
   for now, facts in audit.history(script) {
     for number, own in facts.own {
@@ -67,4 +66,9 @@ test "each running process is due what a search of every chain finds" (seed: Int
         == plain_due(script, facts, ProcessId { number })
     }
   }
+}
+
+test "each running process is due what a search of every chain finds" (seed: Int) {
+  expect_true_dues(audit.crowded_script(seed))
+  expect_true_dues(audit.tangled_script(seed))
 }
