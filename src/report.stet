@@ -1,6 +1,9 @@
-// Writes up a run: each process's timeline with the reason for every boost, and what was refused.
+// Writes up a run: each process's timeline with the reason for every boost, what was refused, and
+// where a priority wasn't the one that was due. It also sums up the runs of many seeds.
 import unicode
-import ./loans { Loan }
+import ./gaps { Cause, Evidence }
+import ./history { History }
+import ./loans { Loan, ProcessId }
 import ./script { Script }
 import ./seeds { Spread, Survey }
 import ./simulation { Outcome }
@@ -88,6 +91,39 @@ pub fn messages(script: Script, outcome: Outcome) -> Text {
 pub fn totals(script: Script, outcome: Outcome) -> Text {
   "Seed {script.seed}: {outcome.sent.with_noun("message")} sent, {outcome.lost.with_commas()} lost. "
     + "{outcome.expired_on_arrival.with_noun("loan")} expired on the way.\n"
+}
+
+pub fn gap_lines(script: Script, evidence: Evidence) -> Text {
+  var text = ""
+  for number, member in script.members {
+    for gap in evidence.gaps(ProcessId { number }) {
+      finding = gap.finding
+      text.add("{member.name} {gap.from}..{gap.to} ran {finding.ran} due {finding.due} ")
+      text.add("({cause(script, finding.cause)}): {wording.path(script, finding.loan)}\n")
+    }
+  }
+
+  text
+}
+
+fn cause(script: Script, reason: Cause) -> Text {
+  match reason {
+    :low(id, shortfall) => "{script.request(id).name} {shortfall.name}"
+    :high(:replied(id)) => "{script.request(id).name} replied"
+    :high(:cancelled(id)) => "{script.request(id).name} cancelled"
+    :high(:crashed(id)) => "{script.member(id).name} crashed"
+    :high(:lowered(id)) => "{script.member(id).name} lowered"
+  }
+}
+
+pub fn gap_totals(script: Script, outcome: Outcome, dues: [History<Loan>]) -> Text {
+  var text = ""
+  for number, member in script.members {
+    sums = gaps.totals(outcome.timelines[number], dues[number], script.end)
+    text.add("{member.name}: low {sums.low} ms, high {sums.high} ms\n")
+  }
+
+  text
 }
 
 pub fn survey(script: Script, found: Survey) -> Text {
