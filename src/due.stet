@@ -33,7 +33,7 @@ type Rank = (Int, Size, Size)
 
 // Returns a history for each of the script's members. A due priority is given as the loan that
 // would bring it, along the shortest chain of pending requests.
-pub fn histories(script: Script) -> List<History<Loan>> {
+pub fn histories(script: Script, keeps_paths: Bool = true) -> List<History<Loan>> {
   var scheduler = Scheduler { script, nodes: [] }
   var found = script.members.map(_ => History<Loan>())
   for number in 0..script.members.size {
@@ -46,7 +46,11 @@ pub fn histories(script: Script) -> List<History<Loan>> {
     for event in events { scheduler.perform(event.action) }
     scheduler.mend_chains()
     while scheduler.pass_on_next() is some(id) {
-      found[id.number].record(events[0].at, scheduler.nodes[id.number].due)
+      due = scheduler.nodes[id.number].due
+      found[id.number].record(
+        events[0].at,
+        if keeps_paths { due } else { Loan { ..due, path: [] } },
+      )
     }
   }
 

@@ -31,7 +31,7 @@ pub data Spread { median: Int, p95: Int, worst: Int, seed: Int }
 pub data Survey { low: List<Spread>, high: List<Spread>, sent: Spread }
 
 pub fn survey(take script: Script, range: SeedRange) -> Survey {
-  dues = due.histories(script)
+  dues = due.histories(script, keeps_paths: false)  // Long chains would take most of the memory.
   var low = dues.map(_ => List<Int>()), high = dues.map(_ => List<Int>()), sent = List<Int>()
   for seed in range.first..=range.last {
     script.seed = seed
