@@ -11,9 +11,28 @@ import ./window { Window }
 // How many milliseconds a process ran below its due priority, and how many above.
 pub data Totals { low: Int = 0, high: Int = 0 }
 
+spec fn is_low(timeline: Timeline, due: History<Loan>, now: Int) -> Bool {
+  timeline.state_at(now)?.priority() is some(ran)
+    and due.at(now) is some(owed)
+    and ran < owed.priority
+}
+
+spec fn is_high(timeline: Timeline, due: History<Loan>, now: Int) -> Bool {
+  timeline.state_at(now)?.priority() is some(ran)
+    and due.at(now) is some(owed)
+    and ran > owed.priority
+}
+
 pub fn totals(timeline: Timeline, due: History<Loan>, end: Time) -> Totals {
+  claim result.low == range_list(0, end).count(time => is_low(timeline, due, time))
+  claim result.high == range_list(0, end).count(time => is_high(timeline, due, time))
+
   var sums = Totals {}, now: Time = 0
   while now < end {
+    invariant now <= end
+    invariant sums.low == range_list(0, now).count(time => is_low(timeline, due, time))
+    invariant sums.high == range_list(0, now).count(time => is_high(timeline, due, time))
+
     var window = Window.new(now, end)
     if timeline.state_in(edit window).priority() is some(ran)
         and due.value_in(edit window) is some(loan) {

@@ -6,6 +6,11 @@ import ./window { Window }
 pub data Entry<T> { from: Time, value: T }
 
 pub type History<T> { pub readonly entries: List<Entry<T>> = [] }
+  claim every index in 1..@entries.size { @entries[index - 1].from < @entries[index].from }
+
+pub spec fn History.at<T: Copy>(self, now: Int) -> T? {
+  @entries.last_where(entry => entry.from <= now)?.value
+}
 
 pub fn History.new<T>() -> History<T> { History<T> {} }
 
@@ -18,8 +23,10 @@ pub fn History.record<T>(edit self, from: Time, take value: T) {
 }
 
 // Returns none before the first entry.
-pub fn History.value_in<T>(self, edit window: Window) -> read T? {
+pub fn History.value_in<T: Copy>(self, edit window: Window) -> read T? {
   from self
+  claim window.is_start_of(old window)
+  claim every now in window.from..window.to { identical(result, @at(now)) }
 
   window.latest(@entries, entry => entry.from)?.value
 }

@@ -51,9 +51,20 @@ pub fn survey(take script: Script, range: SeedRange) -> Survey {
   }
 }
 
+// Says that it's the smallest number that at least this share of the values don't exceed.
+spec fn is_percentile(values: [Int], percent: Int, found: Int) -> Bool {
+  values.count(value => value <= found) * 100 >= values.size * percent
+    and values.count(value => value < found) * 100 < values.size * percent
+}
+
 // The values are those of consecutive seeds.
 fn spread(values: [Int], first_seed: Int) -> Spread {
   require not values.is_empty()
+  claim is_percentile(values, 50, result.median) and is_percentile(values, 95, result.p95)
+  claim values.get(result.seed - first_seed) == result.worst
+  claim every index, value in values {
+    if first_seed + index < result.seed { value < result.worst } else { value <= result.worst }
+  }
 
   ranked = values.sorted()
   worst = ranked[ranked.size - 1]

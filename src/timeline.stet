@@ -32,8 +32,14 @@ pub fn Timeline.new() -> Timeline {
   Timeline {}
 }
 
+pub spec fn Timeline.state_at(self, now: Int) -> State? {
+  @spans.last_where(span => span.from <= now)?.state
+}
+
 pub fn Timeline.state_in(self, edit window: Window) -> read State {
   from self
+  claim window.is_start_of(old window)
+  claim every now in window.from..window.to { @state_at(now) == result }
 
   window.latest(@spans, span => span.from)?.state else panic("a timeline begins at 0")
 }

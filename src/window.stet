@@ -7,11 +7,18 @@ pub type Window { pub readonly from: Time, pub readonly to: Time } where from < 
 
 pub fn Window.new(from: Time, to: Time) -> Window {
   require from < to
+  claim result.from == from and result.to == to
 
   Window { from, to }
 }
 
+pub spec fn Window.is_start_of(self, whole: Window) -> Bool {
+  @from == whole.from and @to <= whole.to
+}
+
 pub fn Window.has_reached(edit self, time: Time) -> Bool {
+  claim @is_start_of(old self) and every now in @from..@to { result == (time <= now) }
+
   if time <= @from { return true }
   @to = min(@to, time)
   false
