@@ -36,9 +36,31 @@ fn end(edit ending: Ending?, at: Time, cause: Excess) {
   if ending is none { ending = Ending { at, cause } }
 }
 
+spec fn Endings.ended_by(self, request: RequestId, now: Int) -> Excess? {
+  if @by_request.get(request.number) is some(some(ending)) and ending.at <= now {
+    ending.cause
+  } else {
+    none
+  }
+}
+
+pub spec fn Endings.excess_at(self, now: Int, loan: Loan) -> Excess? {
+  hop = loan.path.first_where(each => @ended_by(each.request, now) is not none)
+    else return :lowered(loan.origin)
+  @ended_by(hop.request, now)
+}
+
 // `loan` is the one that boosts the process.
 pub fn Endings.excess_in(self, edit window: Window, loan: Loan) -> Excess {
-  for hop in loan.path {
+  claim window.is_start_of(old window)
+  claim every now in window.from..window.to { @excess_at(now, loan) == result }
+
+  for index, hop in loan.path {
+    invariant window.is_start_of(old window)
+    invariant every now in window.from..window.to {
+      every earlier in loan.path[..index] { @ended_by(earlier.request, now) is none }
+    }
+
     if @by_request[hop.request.number] is some(ending) and window.has_reached(ending.at) {
       return ending.cause
     }

@@ -73,7 +73,56 @@ pub fn Evidence.new(script: Script, outcome: Outcome, dues: [History<Loan>]) -> 
   }
 }
 
+spec fn Evidence.runs_below(self, id: ProcessId, now: Int, level: Priority) -> Bool {
+  @timelines.get(id.number)?.state_at(now)?.priority() is some(ran) and ran < level
+}
+
+spec fn Evidence.is_off(self, id: ProcessId, now: Int) -> Bool {
+  @timelines.get(id.number) is some(timeline)
+    and @dues.get(id.number) is some(due)
+    and (is_low(timeline, due, now) or is_high(timeline, due, now))
+}
+
+// Says that the cause names the chain's first request whose receiver runs below the due priority.
+spec fn Evidence.explains_low(self, owed: Loan, now: Int, cause: Cause) -> Bool {
+  hop = owed.path.first_where(each => @runs_below(each.to, now, owed.priority)) else return false
+  cause is :low(request, word)
+    and request == hop.request
+    and @lendings.is_shortfall(now, hop, owed.priority, word)
+}
+
+spec fn Evidence.is_true(self, id: ProcessId, now: Int, finding: Finding) -> Bool {
+  state = @timelines.get(id.number)?.state_at(now) else return false
+  owed = @dues.get(id.number)?.at(now) else return false
+  state.priority() == finding.ran
+    and owed.priority == finding.due
+    and if finding.ran < finding.due {
+      finding.loan == owed and @explains_low(owed, now, finding.cause)
+    } else {
+      finding.ran > finding.due
+        and state is :boosted(boost)
+        and finding.loan == boost.loan
+        and finding.cause is :high(excess)
+        and @endings.excess_at(now, boost.loan) == excess
+    }
+}
+
 pub fn Evidence.gaps(self, id: ProcessId) -> List<Gap> {
+  // Every millisecond that's low or high is in a gap, and no other is.
+  claim every time in 0..@end {
+    @is_off(id, time) == any gap in result { gap.from <= time < gap.to }
+  }
+
+  claim every gap in result {
+    gap.from < gap.to <= @end and every time in gap.from..gap.to { @is_true(id, time, gap.finding) }
+  }
+
+  // They're in order and don't overlap, and two that touch say different things.
+  claim every index in 1..result.size {
+    (earlier, later) = (result[index - 1], result[index])
+    earlier.to < later.from or (earlier.to == later.from and earlier.finding != later.finding)
+  }
+
   var found = List<Gap>(), now: Time = 0
   while now < @end {
     var window = Window.new(now, @end)
@@ -93,6 +142,12 @@ pub fn Evidence.gaps(self, id: ProcessId) -> List<Gap> {
 
 // Returns none if the process is down, or runs at its due priority.
 fn Evidence.finding_in(self, edit window: Window, id: ProcessId) -> Finding? {
+  claim window.is_start_of(old window)
+  claim every now in window.from..window.to {
+    @is_off(id, now) == (result is not none)
+      and if result is some(finding) { @is_true(id, now, finding) }
+  }
+
   state = @timelines[id.number].state_in(edit window)
   ran = try state.priority()
   owed = try @dues[id.number].value_in(edit window)
@@ -108,7 +163,15 @@ fn Evidence.finding_in(self, edit window: Window, id: ProcessId) -> Finding? {
 
 // Finds the first request that the due priority hasn't got through.
 fn Evidence.blame(self, edit window: Window, owed: Loan) -> Cause {
-  for hop in owed.path {
+  claim window.is_start_of(old window)
+  claim every now in window.from..window.to { @explains_low(owed, now, result) }
+
+  for index, hop in owed.path {
+    invariant window.is_start_of(old window)
+    invariant every now in window.from..window.to {
+      every earlier in owed.path[..index] { not @runs_below(earlier.to, now, owed.priority) }
+    }
+
     state = @timelines[hop.to.number].state_in(edit window)
     if state.priority() is some(ran) and ran < owed.priority {
       return :low(hop.request, @lendings.shortfall_in(edit window, hop, owed.priority))

@@ -50,8 +50,46 @@ fn Lending.supersedes(self, other: Lending?) -> Bool {
   (@sent, @issued) > (earlier.sent, earlier.issued)
 }
 
-// The latest issued loan of at least this priority, in the last message that had one.
+// Says that it's the latest issued loan of at least this priority, in the last message that had
+// one.
+spec fn Lendings.is_last(self, now: Int, hop: Hop, least: Priority, last: Lending?) -> Bool {
+  histories = @by_request.get(hop.request.number) else return false
+  every priority, history in histories {
+    if priority >= least and history.at(now) is some(other) {
+      last is some(lending)
+        and (other.sent < lending.sent
+          or (other.sent == lending.sent and other.issued <= lending.issued))
+    }
+  }
+    and (last is none
+      or any priority, history in histories { priority >= least and history.at(now) == last })
+}
+
+spec fn Lendings.word_for(self, now: Int, hop: Hop, last: Lending?) -> Shortfall {
+  lending = last else return :unsent
+  arrives = lending.arrives else return :lost
+  if now < arrives { return :delayed }
+  if now - lending.issued >= @lease { return :expired }
+  restarted = @restarts.get(hop.to.number)?.at(now)
+  if restarted is some(at) and lending.issued < at { :forgotten } else { :withdrawn }
+}
+
+pub spec fn Lendings.is_shortfall(
+  self,
+  now: Int,
+  hop: Hop,
+  due: Priority,
+  word: Shortfall,
+) -> Bool {
+  any last: Lending? {
+    @is_last(now, hop, due, last) and @word_for(now, hop, last) == word
+  }
+}
+
 fn Lendings.last_in(self, edit window: Window, hop: Hop, least: Priority) -> Lending? {
+  claim window.is_start_of(old window)
+  claim every now in window.from..window.to { @is_last(now, hop, least, result) }
+
   var last: Lending? = none
   for priority, history in @by_request[hop.request.number] {
     if priority >= least and history.value_in(edit window) is some(lending) {
@@ -64,6 +102,9 @@ fn Lendings.last_in(self, edit window: Window, hop: Hop, least: Priority) -> Len
 
 // The hop's receiver runs below `due`.
 pub fn Lendings.shortfall_in(self, edit window: Window, hop: Hop, due: Priority) -> Shortfall {
+  claim window.is_start_of(old window)
+  claim every now in window.from..window.to { @is_shortfall(now, hop, due, result) }
+
   lending = @last_in(edit window, hop, due) else return :unsent
   arrives = lending.arrives else return :lost
   if not window.has_reached(arrives) { return :delayed }
