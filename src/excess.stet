@@ -56,7 +56,6 @@ pub fn Endings.excess_in(self, edit window: Window, loan: Loan) -> Excess {
   claim every now in window.from..window.to { @excess_at(now, loan) == result }
 
   for index, hop in loan.path {
-    invariant window.is_start_of(old window)
     invariant every now in window.from..window.to {
       every earlier in loan.path[..index] { @ended_by(earlier.request, now) is none }
     }

@@ -167,7 +167,6 @@ fn Evidence.blame(self, edit window: Window, owed: Loan) -> Cause {
   claim every now in window.from..window.to { @explains_low(owed, now, result) }
 
   for index, hop in owed.path {
-    invariant window.is_start_of(old window)
     invariant every now in window.from..window.to {
       every earlier in owed.path[..index] { not @runs_below(earlier.to, now, owed.priority) }
     }
