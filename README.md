@@ -6,9 +6,11 @@ requests, tab switches and crashes, prints each process's priority over time, an
 boost.
 
     stet build
-    tmp/main examples/chain.txt               # a tab waits on a chain, and is then hidden
-    tmp/main examples/circle.txt --seed 5     # a circle of waiters, whose origin crashes
-    tmp/main examples/late.txt --messages     # a withdrawal overtakes a renewal
+    tmp/main examples/chain.txt                   # a tab waits on a chain, and is then hidden
+    tmp/main examples/circle.txt --seed 5         # a circle of waiters, whose origin crashes
+    tmp/main examples/late.txt --messages         # a withdrawal overtakes a renewal
+    tmp/main examples/chain.txt --gaps            # where urgency fell short or lingered, and why
+    tmp/main examples/circle.txt --seeds 1..1000  # how long that lasts, over many seeds
 
 A script named `-` is read from standard input. `--seed` picks other delays and losses, and
 `--messages` lists every message. The exit code is 1 for a mistake in the script, 2 for a bad option
@@ -25,6 +27,49 @@ After a chart of all the processes comes a timeline for each. This is from the f
                       path: net -[cache]-> disk
                       end:  withdrawn, as request cache ended at 800
       800..1000  2  its own
+
+## Gaps
+A process's *due* priority, after each millisecond's events, is the highest own priority of itself
+and everyone waiting on it, directly or through others. A request is pending until it's replied to
+or cancelled, or its waiter crashes. A running process is *low* while it's below its due priority,
+and *high* while it's above.
+
+`--gaps` replaces the chart, timelines and refusals with each process's gaps, and then the totals:
+
+    disk 150..155 ran 2 due 9 (cache delayed): news -[page]-> net -[cache]-> disk
+    disk 600..610 ran 9 due 3 (news lowered): news -[page]-> net -[cache]-> disk
+
+    disk: low 5 ms, high 10 ms
+
+A gap is a longest low or high span over which the rest of its line stays the same.
+
+**While low,** the path is the shortest chain of pending requests from a process whose own priority
+is the due one. Ties go to the chain whose first request is earliest in the script, then its second,
+and so on. The cause names its first request whose receiver runs below that priority. It goes by the
+last message so far that lent at least that priority through that request, and the latest issued
+such loan in it, and has the first word that fits:
+
+| Word | Meaning |
+|-|-|
+| `unsent` | There's no such message. |
+| `lost` | The channel lost it. |
+| `delayed` | It hasn't arrived yet. |
+| `expired` | The loan has expired. |
+| `forgotten` | The receiver restarted after the loan was issued. |
+| `withdrawn` | None of those. |
+
+**While high,** the path is the one that the timeline shows. The cause is what first ended its first
+request that's no longer pending: `page replied`, `page cancelled`, or `news crashed`, naming the
+waiter. If all are pending, it's `news lowered`, naming the origin.
+
+`--seeds A..B` plays every seed from A to B, at most 100,000 of them, and can't be used with
+`--seed`, `--gaps` or `--messages`. It prints only a `low` and a `high` line for each process, from
+its totals, and then one for `messages sent`:
+
+    disk low: median 16, p95 170, worst 273 (seed 38)
+
+The median and p95 are the smallest values that at least 50% and 95% of the runs don't exceed. The
+seed is the lowest that gives the worst, so `--gaps --seed 38` shows what happened there.
 
 ## Scripts
 Settings come first, and then events in order of time. Times are whole milliseconds up to 10^15. A
@@ -60,7 +105,7 @@ higher priority is more urgent, and 0 is the lowest. `#` begins a comment.
 
 So a loan is *valid* at a process if it has arrived, hasn't expired, isn't covered by a withdrawal
 that the process knows of, and isn't older than the process. The rules are in src/ledger.stet,
-src/process.stet and src/wait.stet. NOTES.md has the assumptions.
+src/process.stet and src/wait.stet. NOTES.md has the finer points.
 
 ## What's proved and what's tested
 The proofs are about runs that finish. They don't rule out a panic, or running out of memory.
@@ -98,8 +143,17 @@ src/process.stet):
   boost, the reason is true of what the process knew: that renewal had expired or been withdrawn and
   no other was valid, or the loan was still valid but no longer needed.
 
+**Proved of the measuring** (src/gaps.stet and src/seeds.stet). It takes as given the timelines, the
+due priorities with their chains, and what was noted of the script and the messages:
+- Each millisecond that a process is low or high lies in exactly one gap, and no other does. Gaps
+  are in order of time, and two that touch differ in a priority, the cause or the path.
+- At every millisecond of a gap, its priorities, path and cause are those that the rules above give.
+- The totals count exactly the low and the high milliseconds.
+- The median, the p95, the worst and its seed are right for the numbers that were collected.
+
 **Only tested,** on random scripts that are checked against plain models at every millisecond
-(src/audit.tests). They have five processes, with crashes and with links that fail and recover.
+(src/audit.tests, and the tests beside the measuring code). They have five processes, with crashes
+and with links that fail and recover.
 - That each event of the script reaches the right processes, and that the channels deliver what
   they didn't lose. So it's only tested that a withdrawal names something that really ended, and
   that each request on a boost's path was pending when the loan went through it.
@@ -109,12 +163,17 @@ src/process.stet):
 - That a loan from before a drop in priority never boosts a process that has had one from after it,
   by any path. This leaves out an origin that crashed in between.
 - That exactly the refused loans are listed, with true reasons, and that the totals are right.
+- That the due priorities and their chains are right, against a search of every chain, and that each
+  request's ending, each loan that was sent and each restart are noted rightly. So a whole gap is
+  only tested against the script and the messages.
+- That measuring changes nothing, and that `--seeds` collects each run's own totals.
 
-Reading scripts, the channels' delays and losses, the chart and the report's wording are tested on
-examples.
+Reading scripts and options, the channels' delays and losses, the chart and the report's wording are
+tested on examples.
 
 **Checked on every call,** with a panic if it fails: time never goes backward, a process acts at most
-once in a millisecond, and only a process that's down is started.
+once in a millisecond, only a process that's down is started, and gaps are only sought in a run that
+kept all of its messages.
 
 ## Speed
 Requests that have ended don't slow a run down (test/ended.sh), but pending ones do. A process
@@ -127,3 +186,14 @@ that are pending at once, or faster.
 | Ten simulated seconds, with 300 requests waiting on net and 300 of net's on the disk | 10 s |
 | Five simulated seconds of 50 processes that all wait on each other | 17 s |
 | 100,000 requests of one process, all pending at once | 51 s |
+
+Measuring steps from one change to the next, so idle time costs nothing, and it usually adds little
+to the run (test/measure.sh). `--gaps` keeps every message in memory, at 200 to 300 bytes each. When
+a process's chain ends, finding the next one visits every process that's waiting on it.
+
+| Script | Took |
+|-|-|
+| `--gaps` on ten minutes of 50 tabs and 50,000 requests, 20 at a time | 0.5 s and 63 MB |
+| The same, about 400 at a time, which sends 2.6 million messages | 6 s and 540 MB, or 5 s without |
+| `--gaps` on 50,000 urgent requests to a process with 5,000 idle waiters | 16 s, or 0.4 s without |
+| `--seeds 0..99999` on examples/circle.txt | 9 s |
