@@ -188,7 +188,7 @@ that are pending at once, or faster.
 | 100,000 requests of one process, all pending at once | 51 s |
 
 Measuring steps from one change to the next, so idle time costs nothing, and it usually adds little
-to the run (test/measure.sh). `--gaps` keeps every message in memory, at 200 to 300 bytes each. When
+to the run (test/measure.sh). `--gaps` keeps every message in memory, often 250 bytes each. When
 a process's chain ends, finding the next one visits every process that's waiting on it.
 
 | Script | Took |
