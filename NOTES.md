@@ -1,11 +1,14 @@
 # Notes
 
 ## Open questions
-None.
+- Should a process pass on a loan that's no higher than its own priority, if that loan has the longer
+  lease? It doesn't, so a service's urgency gets past a more urgent tab only as well as the tab's own
+  does. That shows only where the tab's lease is too short for its renewals, delays or losses.
 
 ## Rules that must always hold
 1. A process runs at exactly the highest of its own priority and its valid loans.
-2. No loan outlives its origin's last renewal by more than one lease, even in a circle of waiters.
+2. No loan outlives its origin's last renewal by more than that origin's lease, whoever holds it, and
+   even in a circle of waiters.
 3. A late renewal never revives a withdrawn loan, whichever way it comes, and even after a restart.
 4. Urgency gets through: once messages have had time to arrive, a process runs at least as high as
    everyone who is waiting on it, directly or through other running processes.
@@ -16,6 +19,7 @@ None.
 7. Measuring changes nothing: a seed gives the same run with or without `--gaps` or `--seeds`,
    whichever seeds came before. A run without them does none of their work.
 8. The time that measuring takes grows with events and messages, and not with milliseconds.
+9. Giving every process the same timings gives the same report as setting them on the `lease` line.
 
 ## Other rules
 - **One shared clock.** All the processes read one monotonic clock. A loan's expiry is a fixed time,
@@ -23,13 +27,16 @@ None.
 - **Withdrawn once heard.** A loan is withdrawn at a process from the moment that the process hears
   so. It hears of a fall in priority with any later loan of that origin, unless the origin has
   crashed since. Until it hears, it may take a late renewal, even after the boost had expired. Rule
-  2 bounds that: the loan ends within one lease of the withdrawal.
+  2 bounds that: the loan ends within its origin's lease of the withdrawal.
 - **A boost may dip.** A process passes on only one path for each renewal of an origin. If the
   withdrawal of that path gets to the far end before another path does, the priority there falls
   until it arrives, though the origin waited throughout.
-- **Any timings are played,** with no warning. A boost is unbroken only if the lease covers the
-  renewal period plus the delays along the path, and it never reaches further than one lease of
-  delay. With the defaults, it flickers beyond 60 hops and stops at 79.
+- **Any timings are played,** with no warning. A boost is unbroken only if its origin's lease covers
+  that origin's renewal period plus the delays along the path, and it never reaches further than that
+  lease of delay. With the defaults, it flickers beyond 60 hops and stops at 79.
+- **Leases are common knowledge.** Every process knows each origin's lease, even after a restart. It
+  remembers a withdrawal for the longest of them, since a late loan could be anyone's.
+- The longest lease counts a process that never lends, but not a `lease` line that nobody goes by.
 - Only loans and withdrawals cross the lossy channels. Requests and replies happen when the script
   says.
 - A withdrawal is never sent again by itself. If it's lost, and no later loan brings it, the loan
@@ -43,7 +50,8 @@ None.
 - A tab that's switched to while it's down restarts at its visible priority.
 - Each process acts once in a millisecond, on all that happened in it, and a message takes at least
   one. A span such as `5..155` includes its start but not its end.
-- If several loans give the same priority, the timeline names one, and keeps it until it ends.
+- If several loans give the same priority, the timeline names the one that will expire last, and
+  keeps it until it ends.
 - A loan that has expired by the time it arrives is only counted, even if it was also withdrawn. Any
   other that's refused is listed.
 - A message that arrives while its process is down, or in the millisecond of its restart, is dropped
@@ -56,6 +64,7 @@ None.
 - A process that's down is neither low nor high, and no chain of pending requests leads through it.
 - A message lends through a request if it goes from that request's waiter to its receiver, with a
   loan whose path ends in that request. What the receiver passes on doesn't count.
+- If a message's latest issued loans tie, a gap's cause goes by the one that expires last.
 - A loan is issued after its millisecond's events, so a restart in that millisecond doesn't make it
   `forgotten`. One that arrived while its receiver was down is `forgotten`, until it has expired.
 - If several events end a request in one millisecond, the cause is the first of them in the script.
