@@ -1,11 +1,12 @@
 // One process's record of the loans that it holds, which decides the priority that it runs at.
-import ./loans { Basis, Grant, Loan, Period, Priority, ProcessId, Time, Withdrawal, has_expired }
+import ./leases { Leases }
+import ./loans { Basis, Grant, Loan, Priority, ProcessId, Time, Withdrawal, has_expired }
 
 // Why a grant isn't valid.
 pub type Flaw = withdrawn(Withdrawal) | expired | older_than_process
 
 pub type Ledger {
-  pub readonly lease: Period,
+  pub readonly leases: Leases,
   pub readonly started: Time,
   pub readonly now: Time,
 
@@ -38,13 +39,13 @@ pub type Ledger {
   claim every basis, at in @withdrawn { @heard.has(Withdrawal { basis, at }) }
   claim every withdrawal in @heard {
     (@withdrawn.get(withdrawal.basis) is some(at) and at >= withdrawal.at)
-      or withdrawal.at + @lease <= @now
+      or withdrawal.at + @leases.longest <= @now
   }
 
 // What "valid" means, given everything that the process has heard since it started.
 pub spec fn Ledger.is_valid(self, loan: Loan, issued: Int) -> Bool {
   @started <= issued
-    and @now < issued + @lease
+    and @now < issued + @leases.of(loan.origin)
     and every withdrawal in @heard { not takes_back(withdrawal, loan, issued) }
 }
 
@@ -59,16 +60,16 @@ pub spec fn takes_back(withdrawal: Withdrawal, loan: Loan, issued: Int) -> Bool 
 pub spec fn Ledger.has_flaw(self, loan: Loan, issued: Int, flaw: Flaw) -> Bool {
   match flaw {
     :withdrawn(withdrawal) => @heard.has(withdrawal) and takes_back(withdrawal, loan, issued)
-    :expired => @now >= issued + @lease
+    :expired => @now >= issued + @leases.of(loan.origin)
     :older_than_process => issued < @started
   }
 }
 
-pub fn Ledger.new(lease: Period, now: Time) -> Ledger {
-  claim result.lease == lease and result.started == now and result.now == now
+pub fn Ledger.new(leases: Leases, now: Time) -> Ledger {
+  claim identical(result.leases, leases) and result.started == now and result.now == now
   claim result.received.size == 0 and result.heard.size == 0
 
-  Ledger { lease, started: now, now }
+  Ledger { leases, started: now, now }
 }
 
 // The priority that the process runs at.
@@ -96,7 +97,7 @@ pub fn Ledger.flaw(self, loan: Loan, issued: Time) -> Flaw? {
     return :withdrawn(withdrawal)
   }
 
-  if has_expired(issued, @lease, @now) { return :expired }
+  if @now >= @leases.expiry(loan, issued) { return :expired }
 
   // A crash loses the withdrawals that were heard, and any of them could have covered this.
   if issued < @started { return :older_than_process }
@@ -111,7 +112,7 @@ pub fn Ledger.withdrawals_of(self, loan: Loan, issued: Time) -> List<Withdrawal>
   }
 
   claim result.size > 0
-    or @now >= issued + @lease
+    or @now >= issued + @leases.of(loan.origin)
     or every withdrawal in @heard { not takes_back(withdrawal, loan, issued) }
 
   if @withdrawn.is_empty() { return [] }
@@ -129,11 +130,11 @@ pub fn Ledger.recent_fall(self, origin: ProcessId) -> Withdrawal? {
   claim if result is some(fall) { @heard.has(fall) and fall.basis == :priority_of(origin) }
   claim every fall in @heard {
     fall.basis != :priority_of(origin)
-      or @now >= fall.at + @lease
+      or @now >= fall.at + @leases.of(origin)
       or (result is some(latest) and latest.at >= fall.at)
   }
 
-  @withdrawal_after(@now - @lease, :priority_of(origin))
+  @withdrawal_after(@now - @leases.lease(origin), :priority_of(origin))
 }
 
 fn Ledger.withdrawal_after(self, time: Int, basis: Basis) -> Withdrawal? {
@@ -177,10 +178,11 @@ pub fn Ledger.advance(edit self, now: Time) {
     last_swept: @last_swept,
   })
 
-  lease = @lease
-  @held.retain((_, issued) => not has_expired(issued, lease, now))
+  @held.retain((loan, issued) => now < @leases.expiry(loan, issued))
 
-  // Once a lease is often enough to forget, and keeps a step from visiting every withdrawal.
+  // Any origin's loan may have gone through a request, so withdrawals are kept for the longest
+  // lease. Once a lease is often enough to forget, and keeps a step from visiting every withdrawal.
+  lease = @leases.longest
   if has_expired(@last_swept, lease, now) {
     @withdrawn.retain((_, at) => not has_expired(at, lease, now))
     @last_swept = now
@@ -200,14 +202,12 @@ pub proof fn withdrawn_loans_stay_dead(ledger: Ledger, withdrawal: Withdrawal, o
   claim ledger.priority(own) == own
 }
 
-// One lease after the last urgent grant was issued, the boost is over, however often and however
-// late copies of it arrived.
-pub proof fn unrenewed_loans_run_out(ledger: Ledger, last_issued: Time, own: Priority) {
+// Once each urgent grant is as old as its origin's lease, the boost is over, however often and
+// however late copies of it arrived.
+pub proof fn unrenewed_loans_run_out(ledger: Ledger, own: Priority) {
   require every grant in ledger.received {
-    grant.loan.priority <= own or grant.issued <= last_issued
+    grant.loan.priority <= own or ledger.now >= grant.issued + ledger.leases.of(grant.loan.origin)
   }
-
-  require ledger.now >= last_issued + ledger.lease
 
   claim ledger.priority(own) == own
 }

@@ -13,7 +13,7 @@ fn ended(number: Size, at: Time) -> Withdrawal {
 }
 
 test "the priority is the highest of its own and its loans" {
-  var ledger = Ledger.new(100, 0)
+  var ledger = Ledger.new(Leases.new([100]), 0)
   expect ledger.priority(2) == 2
   expect ledger.receive(grant(7, 0, [1])) is none
   expect ledger.receive(grant(5, 0, [2])) is none
@@ -23,7 +23,7 @@ test "the priority is the highest of its own and its loans" {
 }
 
 test "a loan lasts one lease from its latest renewal, in whatever order they come" {
-  var ledger = Ledger.new(100, 0)
+  var ledger = Ledger.new(Leases.new([100]), 0)
   ledger.advance(60)
   expect ledger.receive(grant(7, 50, [1])) is none
   expect ledger.receive(grant(7, 10, [1])) is none
@@ -36,7 +36,7 @@ test "a loan lasts one lease from its latest renewal, in whatever order they com
 
 test "a late renewal is refused at any time, even by another path" {
   withdrawal = each(ended(1, 20), Withdrawal { basis: :priority_of(tab), at: 20 })
-  var ledger = Ledger.new(100, 0)
+  var ledger = Ledger.new(Leases.new([100]), 0)
   ledger.advance(20)
   expect ledger.receive(grant(7, 0, [1, 2])) is none
   ledger.withdraw(withdrawal)
@@ -46,7 +46,7 @@ test "a late renewal is refused at any time, even by another path" {
 }
 
 test "a late withdrawal leaves a newer loan alone" {
-  var ledger = Ledger.new(100, 0)
+  var ledger = Ledger.new(Leases.new([100]), 0)
   ledger.advance(30)
   expect ledger.receive(grant(7, 20, [1])) is none
   ledger.withdraw(Withdrawal { basis: :priority_of(tab), at: 20 })
@@ -54,7 +54,30 @@ test "a late withdrawal leaves a newer loan alone" {
 }
 
 test "a restarted process refuses what was issued before it started" {
-  var ledger = Ledger.new(100, 50)
+  var ledger = Ledger.new(Leases.new([100]), 50)
   expect ledger.receive(grant(7, 49, [1])) == :older_than_process
   expect ledger.receive(grant(7, 50, [1])) is none
+}
+
+// A grant of another origin, which has come through request 1.
+fn from_service(issued: Time) -> Grant {
+  Grant { loan: Loan { ..grant(5, issued, [1]).loan, origin: ProcessId { number: 1 } }, issued }
+}
+
+test "each loan lasts for its own origin's lease" {
+  var ledger = Ledger.new(Leases.new([100, 1000]), 0)
+  expect ledger.receive(grant(7, 0, [1])) is none
+  expect ledger.receive(from_service(0)) is none
+  for (now, priority) in [(99, 7), (100, 5), (999, 5), (1000, 2)] {
+    ledger.advance(now)
+    expect ledger.priority(2) == priority
+  }
+}
+
+test "a withdrawal is remembered for as long as any origin's loan could still come" {
+  var ledger = Ledger.new(Leases.new([100, 1000, 10]), 0)
+  ledger.advance(20)
+  ledger.withdraw(ended(1, 20))
+  ledger.advance(each(120, 500, 1018))
+  expect ledger.receive(from_service(19)) == :withdrawn(ended(1, 20))
 }

@@ -19,8 +19,8 @@ pub data Hop { request: RequestId, to: ProcessId }
 // The origin's priority, lent to the process at the end of the path.
 pub data Loan { origin: ProcessId, priority: Priority, path: List<Hop> }
 
-// A loan as its origin issued or renewed it. It's good for one lease from `issued`. Only the origin
-// ever sets that time, which is why a circle of waiters can't keep a loan alive.
+// A loan as its origin issued or renewed it. It's good for that origin's lease from `issued`. Only
+// the origin ever sets that time, which is why a circle of waiters can't keep a loan alive.
 pub data Grant { loan: Loan, issued: Time }
 
 // Something that a loan rests on: its origin's priority, or one of the requests on its path.

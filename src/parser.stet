@@ -2,8 +2,7 @@
 // process that has crashed. README.md has the format.
 import ./loans { Priority, ProcessId, RequestId, Time }
 import ./network { Conditions, Delay, Link, Percent }
-import ./process { Timing }
-import ./script { Action, Event, Member, Request, Script }
+import ./script { Action, Event, Member, Request, Script, Timing }
 
 // About 30,000 years, which leaves room to add times without overflow.
 const max_ms = 1_000_000_000_000_000

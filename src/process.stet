@@ -3,12 +3,8 @@
 part wait
 
 import ./ledger { Flaw, Ledger, takes_back }
-import ./loans {
-  Grant, Hop, Loan, Period, Priority, ProcessId, RequestId, Time, Withdrawal, has_expired,
-}
-
-// A loan lasts for `lease`, and its origin renews it every `renewal`.
-pub data Timing { lease: Period, renewal: Period }
+import ./leases { Leases }
+import ./loans { Grant, Hop, Loan, Period, Priority, ProcessId, RequestId, Time, Withdrawal }
 
 pub data Message { to: ProcessId, withdrawals: List<Withdrawal>, grants: List<Grant> }
 
@@ -25,7 +21,7 @@ pub type Process {
   pub readonly id: ProcessId,
   pub readonly own_priority: Priority,
   pub readonly ledger: Ledger,
-  renewal: Period,
+  pub readonly renewal: Period,
   waits: List<Wait> = [],
   pub readonly last_step: Time? = none,
 
@@ -51,14 +47,20 @@ pub type Process {
     }
   }
 
-pub fn Process.new(id: ProcessId, own_priority: Priority, timing: Timing, now: Time) -> Process {
+pub fn Process.new(
+  id: ProcessId,
+  own_priority: Priority,
+  renewal: Period,
+  leases: Leases,
+  now: Time,
+) -> Process {
   claim result.id == id and result.own_priority == own_priority
-  claim result.ledger.started == now and result.ledger.lease == timing.lease
+  claim result.ledger.started == now and identical(result.ledger.leases, leases)
   claim result.ledger.received.size == 0 and result.ledger.heard.size == 0
-  claim result.renewal == timing.renewal and result.waits.size == 0 and result.sent.size == 0
+  claim result.renewal == renewal and result.waits.size == 0 and result.sent.size == 0
   claim result.last_step is none and result.can_sleep_until(now)
 
-  Process { id, own_priority, ledger: Ledger.new(timing.lease, now), renewal: timing.renewal }
+  Process { id, own_priority, ledger: Ledger.new(leases, now), renewal }
 }
 
 // Says that `level` is the highest of the process's own priority and its valid loans.
@@ -172,7 +174,7 @@ spec fn tells_of_falls(message: Message, ledger: Ledger) -> Bool {
   every grant in message.grants {
     every fall in ledger.heard {
       fall.basis != :priority_of(grant.loan.origin)
-        or ledger.now >= fall.at + ledger.lease
+        or ledger.now >= fall.at + ledger.leases.of(grant.loan.origin)
         or any told in message.withdrawals { told.basis == fall.basis and told.at >= fall.at }
     }
   }
@@ -185,7 +187,7 @@ spec fn Process.is_due_to_renew(self) -> Bool {
 spec fn Process.has_same_id_and_clock(self, before: Process) -> Bool {
   @id == before.id
     and @ledger.now == before.ledger.now
-    and @ledger.lease == before.ledger.lease
+    and identical(@ledger.leases, before.ledger.leases)
     and @ledger.started == before.ledger.started
 }
 
@@ -194,7 +196,7 @@ spec fn Process.has_same_id_and_clock(self, before: Process) -> Bool {
 pub fn Process.step(edit self, now: Time, inputs: [Input]) -> Output {
   require now >= @ledger.now and @last_step != now
   claim @id == old @id and @ledger.now == now and @last_step == now and @renewal == old @renewal
-  claim @ledger.lease == old @ledger.lease and @ledger.started == old @ledger.started
+  claim identical(@ledger.leases, old @ledger.leases) and @ledger.started == old @ledger.started
 
   // It takes in exactly what happened: it misses nothing, and makes nothing up.
   claim @own_priority == priority_after(old @own_priority, inputs)
@@ -252,7 +254,7 @@ pub fn Process.step(edit self, now: Time, inputs: [Input]) -> Output {
 // Says that no loan expires, and no renewal falls due, before this time. A process that has only
 // just started needs its first step at once.
 pub spec fn Process.can_sleep_until(self, time: Int) -> Bool {
-  every _, issued in @ledger.held { time <= issued + @ledger.lease }
+  every loan, issued in @ledger.held { time <= issued + @ledger.leases.of(loan.origin) }
     and every wait in @waits { time <= wait.renew_at }
     and (@last_step is not none or time <= @ledger.started)
 }
@@ -263,13 +265,16 @@ pub spec fn Process.is_idle(self) -> Bool {
 
 // When it next needs a step, to renew a loan or to drop one, if nothing else happens first.
 pub fn Process.next_deadline(self) -> Time? {
-  claim every _, issued in @ledger.held { result is some(time) and time <= issued + @ledger.lease }
+  claim every loan, issued in @ledger.held {
+    result is some(time) and time <= issued + @ledger.leases.of(loan.origin)
+  }
+
   claim every wait in @waits { result is some(time) and time <= wait.renew_at }
   claim if @can_sleep_until(@ledger.now + 1) {
     if result is some(time) { time > @ledger.now and @can_sleep_until(time) } else { @is_idle() }
   }
 
-  expiries = @ledger.held.map((_, issued) => issued + @ledger.lease)
+  expiries = @ledger.held.map((loan, issued) => @ledger.leases.expiry(loan, issued))
   (expiries + @waits.map(wait => wait.renew_at)).min()
 }
 

@@ -1,8 +1,13 @@
-const timing = Timing { lease: 400, renewal: 100 }
 const tab = ProcessId { number: 0 }
 const net = ProcessId { number: 1 }
 const disk = ProcessId { number: 2 }
 const gpu = ProcessId { number: 3 }
+
+// The tab's loans last for 400 ms. The others' leases, shorter and longer, should never apply to
+// them.
+fn started(id: ProcessId, priority: Priority) -> Process {
+  Process.new(id, priority, 100, Leases.new([400, 150, 900, 400]), 0)
+}
 
 fn hop(number: Size, to: ProcessId) -> Hop { Hop { request: RequestId { number }, to } }
 
@@ -24,13 +29,13 @@ fn withdrawing(to: ProcessId, withdrawal: Withdrawal) -> Message {
 
 // The process `net`, at priority 1, which has been waiting on another since time 0.
 fn net_waiting_on(other: ProcessId) -> Process {
-  var process = Process.new(net, 1, timing, 0)
+  var process = started(net, 1)
   _ = process.step(0, [:request_sent(hop(2, other))])
   process
 }
 
 test "a waiter lends its priority at once, renews it, and withdraws it when the request ends" {
-  var process = Process.new(tab, 9, timing, 0)
+  var process = started(tab, 9)
   expect process.step(5, [:request_sent(hop(1, net))]).messages
     == [lending(net, from_tab(5, [hop(1, net)]))]
   expect process.next_deadline() == 105
@@ -42,7 +47,7 @@ test "a waiter lends its priority at once, renews it, and withdraws it when the 
 }
 
 test "lowering its priority withdraws the old loan and lends the new one" {
-  var process = Process.new(tab, 9, timing, 0)
+  var process = started(tab, 9)
   _ = process.step(0, [:request_sent(hop(1, net))])
   withdrawal = Withdrawal { basis: :priority_of(tab), at: 30 }
   lower = Grant { loan: Loan { origin: tab, priority: 2, path: [hop(1, net)] }, issued: 30 }
@@ -84,9 +89,18 @@ test "when one path is withdrawn, another takes its place in the same message" {
 }
 
 test "it wakes to drop a loan that isn't renewed" {
-  var process = Process.new(net, 1, timing, 0)
+  var process = started(net, 1)
   _ = process.step(10, [:message(lending(net, from_tab(5, [hop(1, net)])))])
   expect process.next_deadline() == 405
   _ = process.step(405, [])
   expect process.priority() == 1 and process.next_deadline() is none
+}
+
+test "a fall in priority goes with an origin's loans for as long as that origin's lease" {
+  var process = net_waiting_on(disk)
+  fall = Withdrawal { basis: :priority_of(tab), at: 30 }
+  _ = process.step(35, [:message(withdrawing(net, fall))])
+  now = each(429, 430)
+  sent = process.step(now, [:message(lending(net, from_tab(420, [hop(1, net)])))]).messages
+  expect sent[0].withdrawals.has(fall) == (now == 429)
 }

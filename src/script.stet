@@ -1,7 +1,10 @@
 // What a script says: who the processes are, how the network behaves, and what happens when.
-import ./loans { Priority, ProcessId, RequestId, Time }
+import ./leases { Leases }
+import ./loans { Period, Priority, ProcessId, RequestId, Time }
 import ./network { Conditions, Delay, Link }
-import ./process { Timing }
+
+// A loan lasts for `lease`, and its origin renews it every `renewal`.
+pub data Timing { lease: Period, renewal: Period }
 
 // A process as it's declared. A tab has a second priority, for while it's visible.
 pub data Member { name: Text, priority: Priority, visible_priority: Priority? = none }
@@ -35,3 +38,5 @@ pub fn Member.own_priority(self, is_visible: Bool) -> Priority {
 
 pub fn Script.member(self, id: ProcessId) -> read Member { @members[id.number] }
 pub fn Script.request(self, id: RequestId) -> read Request { @requests[id.number] }
+
+pub fn Script.leases(self) -> Leases { Leases.new(@members.map(_ => @timing.lease)) }

@@ -1,7 +1,8 @@
 // Plays a script. It stands in for the clock, the channels and the user, and decides no priorities:
 // each process learns only of its own events and the messages that reach it.
 import ./agenda { Agenda, Slot }
-import ./loans { Grant, Hop, Loan, Priority, ProcessId, Time, has_expired }
+import ./leases { Leases }
+import ./loans { Grant, Hop, Loan, Priority, ProcessId, Time }
 import ./network { Link, Network }
 import ./process { Input, Message, Process, Refusal, grants_in }
 import ./script { Action, Script }
@@ -29,6 +30,7 @@ pub data Outcome {
 
 type Simulation {
   script: read Script,
+  leases: Leases,
   keeps_log: Bool,
   network: Network,
   processes: List<Process?> = [],  // A process that's down is none.
@@ -39,7 +41,7 @@ type Simulation {
 }
   claim every number, slot in @processes {
     if slot is some(process) {
-      process.id.number == number and process.ledger.lease == @script.timing.lease
+      process.id.number == number and identical(process.ledger.leases, @leases)
     }
   }
 
@@ -66,7 +68,7 @@ type Simulation {
   // The timelines keep up with the processes.
   claim @outcome.timelines.size == @processes.size
   claim every number, timeline in @outcome.timelines {
-    shows(timeline, @processes[number]) and timeline.ends_boosts_in_time(@script.timing.lease, @now)
+    shows(timeline, @processes[number]) and timeline.ends_boosts_in_time(@leases, @now)
   }
 
 spec fn shows(timeline: Timeline, slot: Process?) -> Bool {
@@ -126,11 +128,12 @@ pub fn run(script: Script, keeps_log: Bool = false) -> Outcome {
   // moment at which its origin was running at that priority, and lent it.
   claim result.names_only_issued_loans()
   claim every timeline in result.timelines {
-    timeline.ends_boosts_in_time(script.timing.lease, script.end)
+    timeline.ends_boosts_in_time(script.leases(), script.end)
   }
 
   var simulation = Simulation {
     script,
+    leases: script.leases(),
     keeps_log,
     network: Network.new(script.conditions, script.seed),
     processes: script.members.map(_ => none),
@@ -152,7 +155,7 @@ pub fn run(script: Script, keeps_log: Bool = false) -> Outcome {
 fn Simulation.run_until(edit self, time: Time) {
   require time >= @now
   proved require @will_wake_all()
-  claim @will_wake_all() and @now == time and @script.timing == old @script.timing
+  claim @will_wake_all() and @now == time and identical(@leases, old @leases)
 
   while @agenda.pop_before(time) is some(turn) {
     invariant @will_wake_all()
@@ -175,7 +178,7 @@ fn Simulation.run_until(edit self, time: Time) {
 fn Simulation.step(edit self, id: ProcessId, inputs: [Input]) {
   proved require every input in inputs { @outcome.issued_all(grants_in(input)) }
   claim every renewal in old @outcome.renewals { @outcome.renewals.has(renewal) }
-  claim @now == old @now and @script.timing == old @script.timing
+  claim @now == old @now and identical(@leases, old @leases)
   claim every other: ProcessId {
     if other == id or (old self).will_wake(other) { @will_wake(other) }
   }
@@ -191,7 +194,7 @@ fn Simulation.step(edit self, id: ProcessId, inputs: [Input]) {
   for message in output.messages { @send(id, message) }
   for refusal in output.refusals {
     // It may have been withdrawn too, but how long that's remembered shouldn't show in the report.
-    if has_expired(refusal.grant.issued, @script.timing.lease, @now) {
+    if @now >= @leases.expiry(refusal.grant.loan, refusal.grant.issued) {
       @outcome.expired_on_arrival += 1
     } else {
       @outcome.late_grants.push(LateGrant { at: @now, process: id, refusal })
@@ -259,7 +262,7 @@ fn Simulation.start(edit self, id: ProcessId) {
   require @processes[id.number] is none
   claim if (old self).will_wake_all() { @will_wake_all() }
 
-  @processes[id.number] = Process.new(id, @own_priority(id), @script.timing, @now)
+  @processes[id.number] = Process.new(id, @own_priority(id), @script.timing.renewal, @leases, @now)
 
   // What came earlier in this millisecond was for the process that crashed.
   @agenda.reset(Slot { at: @now, id })

@@ -1,4 +1,5 @@
 // Watches one process, and records what priority it ran at and why.
+import ./leases { Leases }
 import ./ledger { Flaw, Ledger }
 import ./loans { Loan, Priority, Time }
 import ./process { Process }
@@ -96,12 +97,12 @@ pub spec fn Timeline.carries_on(self, before: Timeline, now: Int) -> Bool {
     and every index in 0..before.spans.size - 1 { @spans.get(index) == before.spans[index] }
 }
 
-// Says that no boost lasts more than a lease from its time of issue, if the last span ends at
-// `end`.
-pub spec fn Timeline.ends_boosts_in_time(self, lease: Int, end: Int) -> Bool {
+// Says that no boost lasts more than its origin's lease from its time of issue, if the last span
+// ends at `end`.
+pub spec fn Timeline.ends_boosts_in_time(self, leases: Leases, end: Int) -> Bool {
   every index, span in @spans {
     if span.state is :boosted(boost) {
-      (@spans.get(index + 1)?.from else end) <= boost.issued + lease
+      (@spans.get(index + 1)?.from else end) <= boost.issued + leases.of(boost.loan.origin)
     }
   }
 }
@@ -110,8 +111,8 @@ pub fn Timeline.record(edit self, process: Process) {
   require (@spans.last()?.from else 0) <= process.ledger.now
   claim @spans.last() is some(span) and describes(span.state, process)
   claim @carries_on(old self, process.ledger.now)
-  claim if (old self).ends_boosts_in_time(process.ledger.lease, process.ledger.now) {
-    @ends_boosts_in_time(process.ledger.lease, process.ledger.now)
+  claim if (old self).ends_boosts_in_time(process.ledger.leases, process.ledger.now) {
+    @ends_boosts_in_time(process.ledger.leases, process.ledger.now)
   }
 
   // A boost that ends here keeps its time of issue, and gets a true reason.

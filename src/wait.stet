@@ -54,7 +54,7 @@ spec fn has_ended(ledger: Ledger, request: RequestId) -> Bool {
 // Says that a grant that was sent to a process needs no withdrawal, or has had one. The last case
 // takes a grant that's dated in the future, which no process sends.
 spec fn is_settled(sent: [Message], ledger: Ledger, to: ProcessId, grant: Grant) -> Bool {
-  ledger.now >= grant.issued + ledger.lease
+  ledger.now >= grant.issued + ledger.leases.of(grant.loan.origin)
     or any message in sent { message.to == to and settles(message, grant) }
     or is_dated_after_its_request(ledger, grant)
 }
@@ -115,7 +115,7 @@ fn Wait.update(
 
   // It stops tracking a grant only when that's settled, and settles each that's no longer valid.
   claim every loan, issued in old @lent {
-    ledger.now >= issued + ledger.lease
+    ledger.now >= issued + ledger.leases.of(loan.origin)
       or settles(result, Grant { loan, issued })
       or (ledger.is_valid(loan, issued) and @lent.get(loan) == issued)
   }
@@ -190,7 +190,7 @@ fn Wait.take_back(edit self, ledger: Ledger) -> List<Withdrawal> {
 
   claim every loan, issued in old @lent {
     @lent.get(loan) == issued
-      or ledger.now >= issued + ledger.lease
+      or ledger.now >= issued + ledger.leases.of(loan.origin)
       or any cause in result { takes_back(cause, loan, issued) }
   }
 
@@ -198,7 +198,7 @@ fn Wait.take_back(edit self, ledger: Ledger) -> List<Withdrawal> {
   for loan, issued in @lent {
     invariant every seen, time in @lent {
       _rest.has(seen)
-        or ledger.now >= time + ledger.lease
+        or ledger.now >= time + ledger.leases.of(seen.origin)
         or ledger.is_valid(seen, time)
         or any cause in causes { takes_back(cause, seen, time) }
     }
@@ -207,7 +207,7 @@ fn Wait.take_back(edit self, ledger: Ledger) -> List<Withdrawal> {
   }
 
   @lent.retain((loan, issued) => {
-    not has_expired(issued, ledger.lease, ledger.now)
+    ledger.now < ledger.leases.expiry(loan, issued)
       and not causes.any(cause => cause.covers(loan, issued))
   })
 

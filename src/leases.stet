@@ -1,0 +1,34 @@
+// How long each origin's loans last. Like the clock, it's the same for all of the processes.
+import ./loans { Loan, Period, ProcessId, Time }
+
+pub type Leases { by_origin: Frozen<List<Period>>, pub readonly longest: Period }
+  claim every lease in @by_origin.value { lease <= @longest }
+
+// Takes a lease for each process, in the order of their numbers.
+pub fn Leases.new(take by_origin: List<Period>) -> Leases {
+  claim every number, lease in old by_origin { result.of(ProcessId { number }) == lease }
+
+  var longest: Period = 1
+  for lease in by_origin { longest = max(longest, lease) }
+  Leases { by_origin: Frozen.of(by_origin), longest }
+}
+
+// A claim needs an answer even for a process that doesn't exist.
+pub spec fn Leases.of(self, origin: ProcessId) -> Period {
+  claim result <= @longest
+
+  @by_origin.value.get(origin.number) else @longest
+}
+
+pub fn Leases.lease(self, origin: ProcessId) -> Period {
+  claim result == @of(origin)
+
+  @by_origin.value[origin.number]
+}
+
+// The first millisecond in which a grant is no longer good, whoever holds it.
+pub fn Leases.expiry(self, loan: Loan, issued: Time) -> Time {
+  claim result == issued + @of(loan.origin)
+
+  issued + @lease(loan.origin)
+}
