@@ -1,6 +1,6 @@
 // Reads a script, and refuses one that asks for something impossible, such as a reply from a
 // process that has crashed. README.md has the format.
-import ./loans { Priority, ProcessId, RequestId, Time }
+import ./loans { Period, Priority, ProcessId, RequestId, Time }
 import ./network { Conditions, Delay, Link, Percent }
 import ./script { Action, Event, Member, Request, Script, Timing }
 
@@ -8,8 +8,8 @@ import ./script { Action, Event, Member, Request, Script, Timing }
 const max_ms = 1_000_000_000_000_000
 
 const line_forms: List<Text> = [
-  "process NAME priority N",
-  "tab NAME hidden N visible N",
+  "process NAME priority N [lease MS renew MS]",
+  "tab NAME hidden N visible N [lease MS renew MS]",
   "lease MS renew MS",
   "network [delay MS[..MS]] [loss N%]",
   "seed N",
@@ -52,8 +52,12 @@ pub fn parse(text: Str) -> Script {
     }
   }
 
-  end = parser.end else (parser.latest_time() + 2 * parser.script.timing.lease)
+  end = parser.end else (parser.latest_time() + 2 * parser.longest_lease())
   Script { ..parser.script, end }
+}
+
+fn Parser.longest_lease(self) -> Period {
+  if @script.members.is_empty() { @script.timing.lease } else { @script.leases().longest }
 }
 
 fn Parser.latest_time(self) -> Time { @script.events.last()?.at else 0 }
@@ -67,13 +71,18 @@ fn Parser.read_line(edit self, words: [Str]) {
   }
 
   match words {
-    ["process", name, "priority", priority] => @declare(Member { name, priority: level(priority) })
-    ["tab", name, "hidden", hidden, "visible", visible] => {
-      @declare(Member { name, priority: level(hidden), visible_priority: level(visible) })
+    ["process", name, "priority", priority, ..] => {
+      @declare(Member { name, priority: level(priority), timing: own_timing(words[4..]) })
     }
-    ["lease", lease, "renew", renewal] => {
-      @script.timing = Timing { lease: milliseconds(lease, 1), renewal: milliseconds(renewal, 1) }
+    ["tab", name, "hidden", hidden, "visible", visible, ..] => {
+      @declare(Member {
+        name,
+        priority: level(hidden),
+        visible_priority: level(visible),
+        timing: own_timing(words[6..]),
+      })
     }
+    ["lease", ..] => @script.timing = timing(words)
     ["network", ..] => @script.conditions = conditions(words[1..], @script.conditions)
     ["seed", seed] => @script.seed = seed.to_int() else fail expected("a whole number", seed)
     else => fail misshapen(words, line_forms)
@@ -183,6 +192,17 @@ fn check_name(name: Str) {
   if name.char_list().any(char => char.is_unsafe_to_print()) {
     fail Mistake { message: "a name can't hold a control character" }
   }
+}
+
+// Reads what follows a declaration's priorities.
+fn own_timing(words: [Str]) -> Timing? {
+  if words.is_empty() { none } else { timing(words) }
+}
+
+fn timing(words: [Str]) -> Timing {
+  ["lease", lease, "renew", renewal] =
+    words else fail expected("lease MS renew MS", words.join(" "))
+  Timing { lease: milliseconds(lease, 1), renewal: milliseconds(renewal, 1) }
 }
 
 // Whatever the words leave out is taken from `usual`.

@@ -45,6 +45,23 @@ test "reads every kind of line" {
 
 expect parse(cast + "at 50 switch a").end == 850
 
+test "a process goes by its own timings, or else the script's, wherever those stand" {
+  declared = "tab a hidden 1 visible 9 lease 7 renew 3  # Its own.\nprocess b priority 2"
+  script = parse(each("lease 50 renew 20\n{declared}", "{declared}\nlease 50 renew 20"))
+  expect script.members.map(member => script.timing_of(member))
+    == [Timing { lease: 7, renewal: 3 }, Timing { lease: 50, renewal: 20 }]
+}
+
+// When the run ends, given these lines, which are separated by semicolons.
+fn end_of(lines: Str) -> Time { parse(lines.replace(";", "\n")).end }
+
+test end_of {
+  "lease 70 renew 9"                        => 140
+  "process a priority 1 lease 30 renew 900" => 60
+  "process a priority 1 lease 30 renew 9; process b priority 1" => 800
+  "process a priority 1; process b priority 1 lease 500 renew 9; at 7 crash b" => 1007
+}
+
 expect parse("\n\nseed x") fails ScriptError {
   line: 3,
   message: "expected a whole number, but found 'x'",
@@ -60,7 +77,14 @@ test mistake {
   "process a priority 1"                         => "a is declared twice"
   "process c priority -1"                        => "expected a priority from 0 to 2^56, but found '-1'"
   "process c\u{1b} priority 1"                   => "a name can't hold a control character"
-  "tab c 1 9"                                    => "expected tab NAME hidden N visible N, but found 'tab c 1 9'"
+  "tab c 1 9"                                    => "expected tab NAME hidden N visible N [lease MS renew MS], but found 'tab c 1 9'"
+  "tab c hidden 1 visible 9 lease 5"             => "expected lease MS renew MS, but found 'lease 5'"
+  "process c priority 1 renew 2"                 => "expected lease MS renew MS, but found 'renew 2'"
+  "process c priority 1 renew 2 lease 5"         => "expected lease MS renew MS, but found 'renew 2 lease 5'"
+  "process c priority 1 lease 5 renew 2 x"       => "expected lease MS renew MS, but found 'lease 5 renew 2 x'"
+  "process c priority 1 lease 5 renew 0"         => "expected milliseconds from 1 to 10^15, but found '0'"
+  "process c priority 1 lease 1000000000000001 renew 2" => "expected milliseconds from 1 to 10^15, but found '1000000000000001'"
+  "lease 5"                                      => "expected lease MS renew MS, but found 'lease 5'"
   "crash a"                                      => "expected one of process, tab, lease, network, seed, at, but found 'crash a'"
   "lease 0 renew 1"                              => "expected milliseconds from 1 to 10^15, but found '0'"
   "network delay 9..3"                           => "expected milliseconds from 9 to 10^15, but found '3'"

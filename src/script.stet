@@ -7,7 +7,12 @@ import ./network { Conditions, Delay, Link }
 pub data Timing { lease: Period, renewal: Period }
 
 // A process as it's declared. A tab has a second priority, for while it's visible.
-pub data Member { name: Text, priority: Priority, visible_priority: Priority? = none }
+pub data Member {
+  name: Text,
+  priority: Priority,
+  visible_priority: Priority? = none,
+  timing: Timing? = none,  // Its own, in place of the script's.
+}
 
 pub data Request { name: Text, from: ProcessId, to: ProcessId }
 
@@ -39,4 +44,8 @@ pub fn Member.own_priority(self, is_visible: Bool) -> Priority {
 pub fn Script.member(self, id: ProcessId) -> read Member { @members[id.number] }
 pub fn Script.request(self, id: RequestId) -> read Request { @requests[id.number] }
 
-pub fn Script.leases(self) -> Leases { Leases.new(@members.map(_ => @timing.lease)) }
+pub fn Script.timing_of(self, member: Member) -> Timing { member.timing else @timing }
+
+pub fn Script.leases(self) -> Leases {
+  Leases.new(@members.map(member => @timing_of(member).lease))
+}

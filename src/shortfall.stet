@@ -1,6 +1,6 @@
 // Says why a due priority hasn't got through a request.
 import ./history { History }
-import ./loans { Hop, Period, Priority, Time }
+import ./loans { Hop, Priority, Time }
 import ./script { Script }
 import ./simulation { Transmission }
 import ./window { Window }
@@ -8,11 +8,9 @@ import ./window { Window }
 pub type Shortfall = unsent | lost | delayed | expired | forgotten | withdrawn
 
 // A loan, and the message that it was in. `arrives` is none if that was lost.
-data Lending { sent: Time, issued: Time, arrives: Time? }
+data Lending { sent: Time, issued: Time, expires: Time, arrives: Time? }
 
 pub type Lendings {
-  lease: Period,
-
   // For each request, the last lending of each priority.
   by_request: List<Map<Priority, History<Lending>>>,
 
@@ -21,6 +19,7 @@ pub type Lendings {
 }
 
 pub fn Lendings.new(script: Script, log: [Transmission]) -> Lendings {
+  leases = script.leases()
   var by_request = script.requests.map(_ => Map<Priority, History<Lending>>())
   for transmission in log {
     for grant in transmission.message.grants {
@@ -28,6 +27,7 @@ pub fn Lendings.new(script: Script, log: [Transmission]) -> Lendings {
       lending = Lending {
         sent: transmission.sent,
         issued: grant.issued,
+        expires: leases.expiry(grant.loan, grant.issued),
         arrives: transmission.arrives,
       }
 
@@ -41,7 +41,7 @@ pub fn Lendings.new(script: Script, log: [Transmission]) -> Lendings {
     if event.action is :restart(id) { restarts[id.number].record(event.at, event.at) }
   }
 
-  Lendings { lease: script.timing.lease, by_request, restarts }
+  Lendings { by_request, restarts }
 }
 
 // At most one message goes through a request in a millisecond, so `sent` tells them apart.
@@ -69,7 +69,7 @@ spec fn Lendings.word_for(self, now: Int, hop: Hop, last: Lending?) -> Shortfall
   lending = last else return :unsent
   arrives = lending.arrives else return :lost
   if now < arrives { return :delayed }
-  if now - lending.issued >= @lease { return :expired }
+  if now >= lending.expires { return :expired }
   restarted = @restarts.get(hop.to.number)?.at(now)
   if restarted is some(at) and lending.issued < at { :forgotten } else { :withdrawn }
 }
@@ -108,7 +108,7 @@ pub fn Lendings.shortfall_in(self, edit window: Window, hop: Hop, due: Priority)
   lending = @last_in(edit window, hop, due) else return :unsent
   arrives = lending.arrives else return :lost
   if not window.has_reached(arrives) { return :delayed }
-  if window.has_reached(lending.issued + @lease) { return :expired }
+  if window.has_reached(lending.expires) { return :expired }
   if @restarts[hop.to.number].value_in(edit window) is some(at) and at > lending.issued {
     return :forgotten
   }

@@ -262,7 +262,8 @@ fn Simulation.start(edit self, id: ProcessId) {
   require @processes[id.number] is none
   claim if (old self).will_wake_all() { @will_wake_all() }
 
-  @processes[id.number] = Process.new(id, @own_priority(id), @script.timing.renewal, @leases, @now)
+  renewal = @script.timing_of(@script.member(id)).renewal
+  @processes[id.number] = Process.new(id, @own_priority(id), renewal, @leases, @now)
 
   // What came earlier in this millisecond was for the process that crashed.
   @agenda.reset(Slot { at: @now, id })
