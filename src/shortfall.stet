@@ -47,18 +47,21 @@ pub fn Lendings.new(script: Script, log: [Transmission]) -> Lendings {
 // At most one message goes through a request in a millisecond, so `sent` tells them apart.
 fn Lending.supersedes(self, other: Lending?) -> Bool {
   earlier = other else return true
-  (@sent, @issued) > (earlier.sent, earlier.issued)
+  (@sent, @issued, @expires) > (earlier.sent, earlier.issued, earlier.expires)
 }
 
 // Says that it's the latest issued loan of at least this priority, in the last message that had
-// one.
+// one. Of those that tie, it's the last to expire.
 spec fn Lendings.is_last(self, now: Int, hop: Hop, least: Priority, last: Lending?) -> Bool {
   histories = @by_request.get(hop.request.number) else return false
   every priority, history in histories {
     if priority >= least and history.at(now) is some(other) {
       last is some(lending)
         and (other.sent < lending.sent
-          or (other.sent == lending.sent and other.issued <= lending.issued))
+          or (other.sent == lending.sent and other.issued < lending.issued)
+          or (other.sent == lending.sent
+            and other.issued == lending.issued
+            and other.expires <= lending.expires))
     }
   }
     and (last is none

@@ -6,6 +6,7 @@ import ./simulation
 // Lists what would be said of the first request, if its receiver ran below `due` throughout.
 fn shortfalls(due: Priority, events: Str) -> Text {
   cast = "lease 50 renew 100; process b priority 0; process a priority 5; process z priority 9"
+    + "; process long priority 9 lease 500 renew 400"
   script = parser.parse("{cast}; at 0 request ab a -> b; {events}".replace(";", "\n"))
   lendings = Lendings.new(script, simulation.run(script, keeps_log: true).log)
   hop = Hop { request: RequestId { number: 0 }, to: ProcessId { number: 0 } }
@@ -79,4 +80,14 @@ test "the word is the same as the whole log gives, at both ends of its window" (
       now = window.to
     }
   }
+}
+
+test "of two loans in one message, the expiry counts only if they were issued together" {
+  // At 100, a renews its own loan, and passes on one that was issued at 95 and lasts far longer.
+  expect shortfalls(5, "at 95 request la long -> a; at 190 end")
+    .ends_with("105=withdrawn 150=expired")
+
+  (first, second) = each(("z", "long"), ("long", "z"))
+  events = "at 60 request one {first} -> a; at 60 request two {second} -> a; at 155 end"
+  expect shortfalls(9, events) == "0=unsent 65=delayed 70=withdrawn"
 }

@@ -118,3 +118,32 @@ test "idle time costs nothing" {
   events = "at 999999999999000 request ab a -> b; at 1000000000000000 end"
   expect priorities("b", events) == "0=2 999999999999005=9"
 }
+
+test "of equal loans, the timeline names the last to expire, and not the last issued" {
+  script = parser.parse("""
+    process disk priority 0
+    process long priority 5 lease 900 renew 800
+    process short priority 5 lease 50 renew 800
+    at 0 link long -> disk delay 15
+    at 0 request one long -> disk
+    at 10 request two short -> disk
+    at 500 end
+    """)
+  [_, span] = run(script).timelines[0].spans else panic("one boost lasts to the end")
+  expect span.from == 15 and span.state is :boosted(boost) and boost.loan.origin.number == 1
+}
+
+test "a late renewal with a long lease is still refused after the holder's own lease" {
+  // The renewal of time 100 arrives at 1600, and is good until 2100.
+  script = parser.parse("""
+    process disk priority 0 lease 50 renew 10
+    process sync priority 5 lease 2000 renew 100
+    at 0 request save sync -> disk
+    at 100 link sync -> disk delay 1500
+    at 101 link sync -> disk
+    at 120 {each("cancel", "reply")} save
+    """)
+  outcome = run(script)
+  expect outcome.timelines[0].spans.map(span => span.state.priority()) == [0, 5, 0]
+  expect outcome.late_grants.map(late => late.at) == [1600]
+}

@@ -167,12 +167,19 @@ fn explain(process: Process) -> State {
   claim result.priority() == process.priority()
   claim (result is :own(_)) == (process.priority() == process.own_priority)
   claim if result is :boosted(boost) { process.ledger.held.get(boost.loan) == boost.issued }
+  claim every loan, issued in process.ledger.held {
+    leases = process.ledger.leases
+    if result is :boosted(boost) and loan.priority == boost.loan.priority {
+      issued + leases.of(loan.origin) <= boost.issued + leases.of(boost.loan.origin)
+    }
+  }
 
   priority = process.priority()
   if priority == process.own_priority { return :own(priority) }
 
   equals = process.ledger.held.entry_list().filter(entry => entry.key.priority == priority)
-  latest = equals.max_by(entry => entry.value) else panic("a boost comes from a loan that's held")
+  latest = equals.max_by(entry => process.ledger.leases.expiry(entry.key, entry.value))
+    else panic("a boost comes from a loan that's held")
   :boosted(Boost { loan: latest.key, issued: latest.value })
 }
 
