@@ -1,10 +1,10 @@
 // Checks the rules in NOTES.md on random scripts, at every millisecond. The models here are written
-// from the rules' words, and call nothing in ledger.stet, loans.stet or process.stet.
+// from the rules' words, and call nothing in leases.stet, ledger.stet, loans.stet or process.stet.
 import random
 import ./loans { Grant, Loan, ProcessId, Withdrawal }
 import ./network { Link }
 import ./parser
-import ./script { Event, Script }
+import ./script { Event, Script, Timing }
 import ./simulation { Outcome }
 import ./timeline { Boost, State }
 
@@ -93,6 +93,26 @@ pub fn tangled_script(seed: Int) -> Script {
   }
 
   parser.parse(text)
+}
+
+// Gives most processes timings of their own, from far shorter than the script's to thrice as long.
+pub fn mixed(take script: Script) -> Script {
+  var rng = random.new(script.seed)
+  usual = script.timing
+  for edit member in script.members {
+    if rng.below(4) == 0 { continue }
+    member.timing = Timing {
+      lease: rng.between(1, usual.lease * rng.between(1, 3)),
+      renewal: rng.between(1, usual.renewal * 3),
+    }
+  }
+
+  script
+}
+
+// The first millisecond in which a loan that was issued at this time is no longer good.
+pub fn plain_expiry(script: Script, loan: Loan, issued: Int) -> Int {
+  issued + (script.members[loan.origin.number].timing?.lease else script.timing.lease)
 }
 
 // What is really so in one millisecond, going by the script alone.
@@ -195,15 +215,12 @@ fn valid_grants(script: Script, outcome: Outcome, id: ProcessId, now: Int) -> Li
   started = facts_at(script, now).started[id.number]
   grants_arrived(outcome, id, now).filter(grant => {
     started <= grant.issued
-      and now < grant.issued + script.timing.lease
+      and now < plain_expiry(script, grant.loan, grant.issued)
       and not known.any(withdrawal => is_withdrawn(grant, withdrawal))
   })
 }
 
-test "rules 1 and 3: a process runs at exactly the highest of its own priority and its valid loans" (
-  seed: Int,
-) {
-  script = stormy_script(seed)
+fn expect_exact_priorities(script: Script) {
   outcome = simulation.run(script, keeps_log: true)
   for now, facts in history(script) {
     for number in 0..population {
@@ -217,17 +234,22 @@ test "rules 1 and 3: a process runs at exactly the highest of its own priority a
   }
 }
 
-test "rules 2 and 5: each boost names an origin and a chain that were real within the last lease" (
+test "rules 1 and 3: a process runs at exactly the highest of its own priority and its valid loans" (
   seed: Int,
 ) {
-  script = stormy_script(seed)
+  expect_exact_priorities(stormy_script(seed))
+  expect_exact_priorities(mixed(stormy_script(seed)))
+}
+
+fn expect_real_chains(script: Script) {
   outcome = simulation.run(script)
   facts = history(script)
   for now in 0..script.end {
     for number in 0..population {
       :boosted(boost) = state_at(outcome, number, now) else continue
       loan = boost.loan
-      var at = max(now - script.timing.lease + 1, 0), holder = loan.origin
+      lease = plain_expiry(script, loan, 0)
+      var at = max(now - lease + 1, 0), holder = loan.origin
       while at < now and facts[at].own[holder.number] != loan.priority { at += 1 }
       expect facts[at].own[holder.number] == loan.priority
 
@@ -244,6 +266,13 @@ test "rules 2 and 5: each boost names an origin and a chain that were real withi
       expect Set.of([loan.origin] + loan.path.map(hop => hop.to)).size == loan.path.size + 1
     }
   }
+}
+
+test "rules 2 and 5: each boost names an origin and a chain that were real within the last lease" (
+  seed: Int,
+) {
+  expect_real_chains(stormy_script(seed))
+  expect_real_chains(mixed(stormy_script(seed)))
 }
 
 // All that really ended: each request, and each priority that a switch lowered.
@@ -309,6 +338,7 @@ test "rule 3: no loan outlasts newer word from an origin that has lowered its pr
 ) {
   expect_no_outdated_boosts(stormy_script(seed))
   expect_no_outdated_boosts(crowded_script(seed))
+  expect_no_outdated_boosts(mixed(stormy_script(seed)))
 }
 
 // `to` is the first millisecond after the boost.
@@ -330,7 +360,7 @@ fn expect_true_ending(script: Script, outcome: Outcome, id: ProcessId, boost: Bo
     :lapsed(flaw) => {
       expect not is_still_valid
       expect match flaw {
-        :expired => to == boost.issued + script.timing.lease
+        :expired => to == plain_expiry(script, boost.loan, boost.issued)
           and not grants_arrived(outcome, id, to)
             .any(grant => { grant.loan == boost.loan and grant.issued > boost.issued })
         :withdrawn(cause) => is_withdrawn(Grant { loan: boost.loan, issued: boost.issued }, cause)
@@ -387,6 +417,7 @@ pub fn crowded_script(seed: Int) -> Script {
 test "rule 5: each boost's time of issue and its ending are true" (seed: Int) {
   expect_true_boosts(stormy_script(seed))
   expect_true_boosts(crowded_script(seed))
+  expect_true_boosts(mixed(crowded_script(seed)))
 }
 
 // Goes through the messages that reached each process, in the order that they came.
@@ -410,7 +441,7 @@ fn expect_true_refusals(script: Script) {
       // A withdrawal from before its restart may have been forgotten.
       remembered = known.filter(withdrawal => withdrawal.at > started[number])
       for grant in sent.message.grants {
-        if now >= grant.issued + script.timing.lease {
+        if now >= plain_expiry(script, grant.loan, grant.issued) {
           expired += 1
           continue
         }
@@ -440,6 +471,41 @@ fn expect_true_refusals(script: Script) {
 test "exactly the loans that were refused are listed, with true reasons and totals" (seed: Int) {
   expect_true_refusals(stormy_script(seed))
   expect_true_refusals(crowded_script(seed))
+  expect_true_refusals(mixed(stormy_script(seed)))
+}
+
+// The times at which this tab is shown or hidden.
+fn switches_of(script: Script, id: ProcessId) -> List<Int> {
+  var times = List<Int>(), visible: ProcessId? = none
+  for event in script.events {
+    :switch(shown) = event.action else continue
+    if (visible == id) != (shown == id) { times.push(event.at) }
+    visible = shown
+  }
+
+  times
+}
+
+test "a process renews at exactly its own period, hidden, visible or restarted" (seed: Int) {
+  script = mixed(tangled_script(seed))
+  log = simulation.run(script, keeps_log: true).log
+  facts = history(script)
+  for number, request in script.requests {
+    if request.from == request.to { continue }
+    period = script.members[request.from.number].timing?.renewal else script.timing.renewal
+    switches = switches_of(script, request.from)
+    var expected = List<Int>()
+    for now in 0..script.end {
+      is_due = expected.is_empty() or expected.last() == now - period or switches.has(now)
+      if is_due and facts[now].pending.has(number) { expected.push(now) }
+    }
+
+    renewals = log.filter(sent => {
+      sent.message.grants.any(grant => grant.loan.path is [hop] and hop.request.number == number)
+    })
+
+    expect renewals.map(sent => Int(sent.sent)) == expected
+  }
 }
 
 // The priorities that a central scheduler would give, if it saw every pending request.
@@ -472,6 +538,17 @@ test "rule 4: with no loss, a lease after any event, it agrees with a central sc
 ) {
   script = random_script(seed, "lease 30 renew 8\nnetwork delay 1..5", :crashes, 70)
   expect_ideal_when_quiet(script, 30)
+}
+
+test "rule 4: so it does with mixed timings, if each lease covers its renewal and four hops" (
+  seed: Int,
+) {
+  var script = random_script(seed, "lease 30 renew 8\nnetwork delay 1..5", :crashes, 70)
+  for number, renewal in [2, 15, 30] {
+    script.members[number].timing = Timing { lease: renewal + 22, renewal }
+  }
+
+  expect_ideal_when_quiet(script, 52)  // The longest lease.
 }
 
 test "with no loss or crash, it agrees without waiting for any renewal or expiry" (seed: Int) {

@@ -71,7 +71,7 @@ fn expect_withdrawal(script: Script, outcome: Outcome, id: ProcessId, level: Int
   known = audit.withdrawals_known(script, outcome, id, now)
   expect audit.grants_arrived(outcome, id, now).any(grant => {
     grant.loan.priority >= level
-      and now < grant.issued + script.timing.lease
+      and now < audit.plain_expiry(script, grant.loan, grant.issued)
       and known.any(withdrawal => audit.is_withdrawn(grant, withdrawal))
   })
 }
@@ -102,6 +102,11 @@ test "rule 6: the gaps are the longest runs of milliseconds with the same findin
   expect_true_gaps(audit.stormy_script(seed))
   expect_true_gaps(audit.crowded_script(seed))
   expect_true_gaps(audit.tangled_script(seed))
+}
+
+test "rule 6 holds when processes have timings of their own" (seed: Int) {
+  expect_true_gaps(audit.mixed(audit.crowded_script(seed)))
+  expect_true_gaps(audit.mixed(audit.tangled_script(seed)))
 }
 
 test "the tangled scripts do reach every cause, and long chains" {

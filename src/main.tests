@@ -1,5 +1,7 @@
 // These tests run the real main on a simulated machine.
 import server/scenarios { CommandResult, run_command }
+import ./audit
+import ./script { Timing }
 
 const chain: [u8] = embed "../examples/chain.txt"
 const late: [u8] = embed "../examples/late.txt"
@@ -689,4 +691,18 @@ test "a mistake in a process's timings is reported with its line" with scenarios
       stderr: "urgency: line 2: expected milliseconds from 1 to 10^15, but found '0'\n",
     }
   })
+}
+
+test "rule 9: the same timings on every process give the same report as on the lease line" (
+  seed: Int,
+) {
+  plain = audit.stormy_script(seed)
+  var declared = copy plain
+  for edit member in declared.members { member.timing = plain.timing }
+  for unused in [1, 5000] {
+    declared.timing = Timing { lease: unused, renewal: unused }
+    for lists_gaps in [false, true] {
+      expect play(declared, lists_gaps, true) == play(plain, lists_gaps, true)
+    }
+  }
 }

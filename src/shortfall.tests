@@ -53,7 +53,11 @@ pub fn plain_shortfall(
     issued = lent.map(grant => grant.issued).max() else continue
     if sent.arrives is none { return :lost }
     if sent.arrives is some(at) and at > now { return :delayed }
-    if now - issued >= script.timing.lease { return :expired }
+    latest = lent.filter(grant => grant.issued == issued)
+    if latest.all(grant => now >= audit.plain_expiry(script, grant.loan, issued)) {
+      return :expired
+    }
+
     has_restarted = script.events.any(event => {
       event.action == :restart(hop.to) and issued < event.at <= now
     })
@@ -64,8 +68,7 @@ pub fn plain_shortfall(
   :unsent
 }
 
-test "the word is the same as the whole log gives, at both ends of its window" (seed: Int) {
-  script = audit.crowded_script(seed)
+fn expect_true_words(script: Script) {
   log = simulation.run(script, keeps_log: true).log
   lendings = Lendings.new(script, log)
   for number, request in script.requests {
@@ -80,6 +83,11 @@ test "the word is the same as the whole log gives, at both ends of its window" (
       now = window.to
     }
   }
+}
+
+test "the word is the same as the whole log gives, at both ends of its window" (seed: Int) {
+  expect_true_words(audit.crowded_script(seed))
+  expect_true_words(audit.mixed(audit.crowded_script(seed)))
 }
 
 test "of two loans in one message, the expiry counts only if they were issued together" {
