@@ -274,8 +274,13 @@ pub fn Process.next_deadline(self) -> Time? {
     if result is some(time) { time > @ledger.now and @can_sleep_until(time) } else { @is_idle() }
   }
 
-  expiries = @ledger.held.map((loan, issued) => @ledger.leases.expiry(loan, issued))
-  (expiries + @waits.map(wait => wait.renew_at)).min()
+  var earliest = @waits.min_by(wait => wait.renew_at)?.renew_at
+  for loan, issued in @ledger.held {
+    expiry = @ledger.leases.expiry(loan, issued)
+    earliest = min(earliest else expiry, expiry)
+  }
+
+  earliest
 }
 
 fn Process.handle(edit self, input: Input) -> List<Refusal> {
