@@ -1,38 +1,30 @@
 // How long each origin's loans last. Like the clock, it's the same for all of the processes.
 import ./loans { Loan, Period, ProcessId, Time }
 
-pub type Leases { by_origin: Frozen<List<Period>>, pub readonly longest: Period, are_equal: Bool }
-  claim every lease in @by_origin.value {
-    lease == @longest or (lease < @longest and not @are_equal)
-  }
+pub type Leases {
+  pub readonly longest: Period,
+
+  // Empty if all are the same, which spares each step a lookup for every loan.
+  by_origin: Frozen<List<Period>>,
+}
+  claim every lease in @by_origin.value { lease <= @longest }
 
 // Takes a lease for each process, in the order of their numbers.
-pub fn Leases.new(take by_origin: List<Period>) -> Leases {
-  claim every number, lease in old by_origin { result.of(ProcessId { number }) == lease }
+pub fn Leases.new(all: [Period]) -> Leases {
+  claim every id: ProcessId { id.number >= all.size or result.of(id) == all[id.number] }
+  claim all.is_empty() or all.has(result.longest)
 
   var longest: Period = 1
-  for lease in by_origin { longest = max(longest, lease) }
-  are_equal = by_origin.all(lease => lease == longest)
-  Leases { by_origin: Frozen.of(by_origin), longest, are_equal }
+  for lease in all { longest = max(longest, lease) }
+  by_origin: List<Period> = if all.any(lease => lease < longest) { copy all } else { [] }
+  Leases { longest, by_origin: Frozen.of(by_origin) }
 }
 
-// A claim needs an answer even for a process that doesn't exist.
-pub spec fn Leases.of(self, origin: ProcessId) -> Period {
+pub fn Leases.of(self, origin: ProcessId) -> Period {
   claim result <= @longest
 
   @by_origin.value.get(origin.number) else @longest
 }
 
-pub fn Leases.lease(self, origin: ProcessId) -> Period {
-  claim result == @of(origin)
-
-  // Each step asks this of every loan, so a script with only one lease is spared the lookup.
-  if @are_equal { @longest } else { @by_origin.value[origin.number] }
-}
-
 // The first millisecond in which a grant is no longer good, whoever holds it.
-pub fn Leases.expiry(self, loan: Loan, issued: Time) -> Time {
-  claim result == issued + @of(loan.origin)
-
-  issued + @lease(loan.origin)
-}
+pub fn Leases.expiry(self, loan: Loan, issued: Time) -> Time { issued + @of(loan.origin) }

@@ -97,7 +97,7 @@ pub fn Ledger.flaw(self, loan: Loan, issued: Time) -> Flaw? {
     return :withdrawn(withdrawal)
   }
 
-  if @now >= @leases.expiry(loan, issued) { return :expired }
+  if has_expired(issued, @leases.of(loan.origin), @now) { return :expired }
 
   // A crash loses the withdrawals that were heard, and any of them could have covered this.
   if issued < @started { return :older_than_process }
@@ -134,7 +134,7 @@ pub fn Ledger.recent_fall(self, origin: ProcessId) -> Withdrawal? {
       or (result is some(latest) and latest.at >= fall.at)
   }
 
-  @withdrawal_after(@now - @leases.lease(origin), :priority_of(origin))
+  @withdrawal_after(@now - @leases.of(origin), :priority_of(origin))
 }
 
 fn Ledger.withdrawal_after(self, time: Int, basis: Basis) -> Withdrawal? {
@@ -178,7 +178,7 @@ pub fn Ledger.advance(edit self, now: Time) {
     last_swept: @last_swept,
   })
 
-  @held.retain((loan, issued) => now < @leases.expiry(loan, issued))
+  @held.retain((loan, issued) => not has_expired(issued, @leases.of(loan.origin), now))
 
   // Any origin's loan may have gone through a request, so withdrawals are kept for the longest
   // lease. Once a lease is often enough to forget, and keeps a step from visiting every withdrawal.

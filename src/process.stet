@@ -4,7 +4,9 @@ part wait
 
 import ./ledger { Flaw, Ledger, takes_back }
 import ./leases { Leases }
-import ./loans { Grant, Hop, Loan, Period, Priority, ProcessId, RequestId, Time, Withdrawal }
+import ./loans {
+  Grant, Hop, Loan, Period, Priority, ProcessId, RequestId, Time, Withdrawal, has_expired,
+}
 
 pub data Message { to: ProcessId, withdrawals: List<Withdrawal>, grants: List<Grant> }
 

@@ -47,5 +47,11 @@ pub fn Script.request(self, id: RequestId) -> read Request { @requests[id.number
 pub fn Script.timing_of(self, member: Member) -> Timing { member.timing else @timing }
 
 pub fn Script.leases(self) -> Leases {
+  claim every id: ProcessId {
+    if @members.get(id.number) is some(member) {
+      result.of(id) == (member.timing?.lease else @timing.lease)
+    }
+  }
+
   Leases.new(@members.map(member => @timing_of(member).lease))
 }

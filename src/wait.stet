@@ -207,7 +207,7 @@ fn Wait.take_back(edit self, ledger: Ledger) -> List<Withdrawal> {
   }
 
   @lent.retain((loan, issued) => {
-    ledger.now < ledger.leases.expiry(loan, issued)
+    not has_expired(issued, ledger.leases.of(loan.origin), ledger.now)
       and not causes.any(cause => cause.covers(loan, issued))
   })
 
