@@ -45,6 +45,14 @@ type Simulation {
     }
   }
 
+  // Each process renews at its own period, or else the script's, in every life.
+  claim every number, slot in @processes {
+    if slot is some(process) {
+      @script.members.get(number) is some(member)
+        and process.renewal == (member.timing?.renewal else @script.timing.renewal)
+    }
+  }
+
   // Every grant that any process has received, or that's on its way, was issued by its origin, at
   // the priority and the time that it names.
   claim every slot in @processes {

@@ -50,3 +50,16 @@ awk 'BEGIN {
 timeout 20 "$PROGRAM" busy > out || { echo "the busy minute failed, or took over 20 s"; exit 1; }
 expect_count 1 ' 60496\.\.100496  3  its own'
 expect_count 1 ' 60494\.\.100496  2  its own'
+
+# 50,000 pairs of processes, each with a lease of its own. Every lender crashes after its first loan.
+awk 'BEGIN {
+  for (i = 0; i < 50000; i++) {
+    print "process a" i " priority 9 lease " 100 + i " renew 50"
+    print "process b" i " priority 1 lease " 50000 - i " renew 1"
+  }
+  for (i = 0; i < 50000; i++) print "at 0 request r" i " a" i " -> b" i
+  for (i = 0; i < 50000; i++) print "at 10 crash a" i
+}' > pairs
+timeout 20 "$PROGRAM" pairs > out || { echo "the pairs failed, or took over 20 s"; exit 1; }
+awk '$3 == "lent" && $1 == "5.." (100 + substr($5, 2)) { right++ } END { exit right != 50000 }' out ||
+  { echo "a pair's boost didn't last for its lender's lease"; exit 1; }
