@@ -42,7 +42,13 @@ pub fn Loan.has_visited(self, process: ProcessId) -> Bool {
   @origin == process or @path.any(hop => hop.to == process)
 }
 
-pub fn Loan.extended(self, hop: Hop) -> Loan { Loan { ..self, path: @path + [hop] } }
+pub fn Loan.extended(self, hop: Hop) -> Loan {
+  var path = List<Hop>()
+  path.reserve(@path.size + 1)  // One allocation, since each step extends every loan.
+  path.extend(@path)
+  path.push(hop)
+  Loan { ..self, path }
+}
 
 pub fn Withdrawal.covers(self, loan: Loan, issued: Time) -> Bool {
   issued < @at and loan.rests_on(@basis)

@@ -177,7 +177,8 @@ fn explain(process: Process) -> State {
   priority = process.priority()
   if priority == process.own_priority { return :own(priority) }
 
-  equals = process.ledger.held.entry_list().filter(entry => entry.key.priority == priority)
+  var equals = process.ledger.held.entry_list()
+  equals.retain(entry => entry.key.priority == priority)
   latest = equals.max_by(entry => process.ledger.leases.expiry(entry.key, entry.value))
     else panic("a boost comes from a loan that's held")
   :boosted(Boost { loan: latest.key, issued: latest.value })
