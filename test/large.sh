@@ -57,9 +57,9 @@ awk 'BEGIN {
     print "process a" i " priority 9 lease " 100 + i " renew 50"
     print "process b" i " priority 1 lease " 50000 - i " renew 1"
   }
-  for (i = 0; i < 50000; i++) print "at 0 request r" i " a" i " -> b" i
-  for (i = 0; i < 50000; i++) print "at 10 crash a" i
+  for (i = 0; i < 50000; i++) print "at " i " request r" i " a" i " -> b" i "\nat " i + 1 " crash a" i
 }' > pairs
 timeout 20 "$PROGRAM" pairs > out || { echo "the pairs failed, or took over 20 s"; exit 1; }
-awk '$3 == "lent" && $1 == "5.." (100 + substr($5, 2)) { right++ } END { exit right != 50000 }' out ||
+awk '$3 == "lent" { i = substr($5, 2); right += $1 == (i + 5) ".." (i + 100 + i) }
+  END { exit right != 50000 }' out ||
   { echo "a pair's boost didn't last for its lender's lease"; exit 1; }
