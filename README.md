@@ -80,6 +80,7 @@ higher priority is more urgent, and 0 is the lowest. `#` begins a comment.
 | `process net priority 3` | Declares a process. |
 | `tab news hidden 1 visible 9` | Declares a tab. All tabs start hidden. |
 | `lease 400 renew 100` | How long a loan lasts, and how often it's renewed. These are the defaults. |
+| `process net priority 3 lease 2000 renew 500` | A process or a tab may end with timings of its own: both, in this order. |
 | `network delay 5..20 loss 10%` | Either part can be left out. The default is `delay 5 loss 0%`. |
 | `seed 7` | The same script and seed always give the same run. The default is 1. |
 | `at 0 switch news` | Shows this tab, and hides the one that was visible. |
@@ -89,17 +90,23 @@ higher priority is more urgent, and 0 is the lowest. `#` begins a comment.
 | `at 60 crash net` | It forgets everything, including its own requests, and tells nobody. |
 | `at 70 restart net` | It starts afresh. |
 | `at 80 link news -> net delay 250 loss 0%` | Changes one direction of one channel. What's left out is as in `network`. |
-| `at 900 end` | Optional. Without it, the run ends two leases after the last event. |
+| `at 900 end` | Optional. Without it, the run ends after the last event by twice the longest lease that any process goes by. |
+
+A process with its own timings goes by them in place of the `lease` line, whether hidden or visible,
+and after a restart. The others go by that line, wherever it stands among the settings.
 
 ## The rules that each process follows
-- **Lend.** A waiter lends its own priority through each pending request, and renews it regularly.
-- **Pass on.** It also passes on the latest loan of each origin that's above its own priority,
-  adding a hop to the path, but never to a process that's already on the path.
-- **Expire.** A loan ends one lease after its origin issued it. Nobody else can change that time.
+- **Lend.** A waiter lends its own priority through each pending request, and renews it at its own
+  renewal period.
+- **Pass on.** It also passes on, at once, the latest loan of each origin that's above its own
+  priority, adding a hop to the path, but never to a process that's already on the path.
+- **Expire.** A loan lasts for its origin's lease from when it was issued, whoever holds it. Nobody
+  else can change that time.
 - **Withdraw.** When a request ends or an origin's priority drops, a withdrawal names that cause and
   its time, and follows the loans that rested on it. A process remembers it until all that it covers
-  has expired, so a late renewal is refused by whatever path it comes. For one lease after a drop in
-  priority, every loan of that origin carries the withdrawal too, in case the first was lost or slow.
+  has expired, so a late renewal is refused by whatever path it comes. For the origin's lease after a
+  drop in its priority, each of its loans carries the withdrawal too, in case the first was lost or
+  slow.
 - **Restart.** A process refuses loans that were issued before it started, since it may have
   forgotten their withdrawal.
 
@@ -113,7 +120,8 @@ The proofs are about runs that finish. They don't rule out a panic, or running o
 **Proved of the whole network,** for any script, delays and losses (src/simulation.stet):
 - Every loan that's held or on its way was issued by its origin, which was then running, with that
   priority as its own.
-- No boost lasts more than one lease from that moment, so no circle keeps a loan alive.
+- No boost lasts more than its origin's lease from that moment, so no circle keeps a loan alive.
+- Each process's lease and renewal period are its own, or else the script's, even after a restart.
 - The clock never passes a loan's expiry, or a renewal that's due, without that process acting.
 - Each timeline keeps up with its process, and shows it as down while it's down.
 
@@ -135,13 +143,14 @@ src/process.stet):
   loan, and that hasn't expired, it sends a withdrawal of it to the same process. This leaves out a
   loan that's dated in the future.
 - With each loan it sends the latest drop in that origin's priority that it knows of, if that was
-  within the last lease.
+  within that origin's lease.
 
 **Proved of each timeline** (src/timeline.stet):
 - Each step records the priority that the process should run at, and leaves the past as it was.
 - A boost names a valid loan that the process received, and its latest renewal. When a step ends the
   boost, the reason is true of what the process knew: that renewal had expired or been withdrawn and
   no other was valid, or the loan was still valid but no longer needed.
+- Of equal loans, the one that's picked to name a new boost is the last to expire.
 
 **Proved of the measuring** (src/gaps.stet and src/seeds.stet). It takes as given the timelines, the
 due priorities with their chains, and what was noted of the script and the messages:
@@ -153,7 +162,7 @@ due priorities with their chains, and what was noted of the script and the messa
 
 **Only tested,** on random scripts that are checked against plain models at every millisecond
 (src/audit.tests, and the tests beside the measuring code). They have five processes, with crashes
-and with links that fail and recover.
+and with links that fail and recover, and some have mixed timings.
 - That each event of the script reaches the right processes, and that the channels deliver what
   they didn't lose. So it's only tested that a withdrawal names something that really ended, and
   that each request on a boost's path was pending when the loan went through it.
@@ -166,10 +175,12 @@ and with links that fail and recover.
 - That the due priorities and their chains are right, against a search of every chain, and that each
   request's ending, each loan that was sent and each restart are noted rightly. So a whole gap is
   only tested against the script and the messages.
+- That a process renews no more often than its period calls for.
+- That the same timings on every process give the same report as on the `lease` line.
 - That measuring changes nothing, and that `--seeds` collects each run's own totals.
 
-Reading scripts and options, the channels' delays and losses, the chart and the report's wording are
-tested on examples.
+Reading scripts and options, when a run ends, the channels' delays and losses, the chart and the
+report's wording are tested on examples.
 
 **Checked on every call,** with a panic if it fails: time never goes backward, a process acts at most
 once in a millisecond, only a process that's down is started, and gaps are only sought in a run that
@@ -193,7 +204,7 @@ a process's chain ends, finding the next one visits every process that's waiting
 
 | Script | Took |
 |-|-|
-| `--gaps` on ten minutes of 50 tabs and 50,000 requests, 20 at a time | 0.5 s and 63 MB |
-| The same, about 400 at a time, which sends 2.6 million messages | 6 s and 540 MB, or 5 s without |
+| `--gaps` on ten minutes of 50 tabs and 50,000 requests, 20 at a time | 0.5 s and 66 MB |
+| The same, 400 at a time, which sends 5.1 million messages | 23 s and 1.2 GB, and as long without |
 | `--gaps` on 50,000 urgent requests to a process with 5,000 idle waiters | 16 s, or 0.4 s without |
 | `--seeds 0..99999` on examples/circle.txt | 9 s |
