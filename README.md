@@ -115,18 +115,20 @@ that the process knows of, and isn't older than the process. The rules are in sr
 src/process.stet and src/wait.stet. NOTES.md has the finer points.
 
 ## What's proved and what's tested
-The proofs are about runs that finish. They don't rule out a panic, or running out of memory.
+The proofs are about runs that finish. They don't rule out a panic, or running out of memory. They
+begin once the script has been read, and stop before the report is put into words.
 
 **Proved of the whole network,** for any script, delays and losses (src/simulation.stet):
 - Every loan that's held or on its way was issued by its origin, which was then running, with that
   priority as its own.
-- No boost lasts more than its origin's lease from that moment, so no circle keeps a loan alive.
+- A boost ends within its origin's lease of when the origin last issued or renewed the loan, so no
+  circle keeps a loan alive.
 - Each process's lease and renewal period are its own, or else the script's, even after a restart.
 - The clock never passes a loan's expiry, or a renewal that's due, without that process acting.
 - Each timeline keeps up with its process, and shows it as down while it's down.
 
 **Proved of each single process,** for any messages in any order (src/ledger.stet and
-src/process.stet):
+src/process.stet). Each restart begins afresh, with no memory of what it had heard or lent.
 - It runs at exactly the highest of its own priority and its valid loans.
 - A loan never boosts it again once it has heard the withdrawal, or if the withdrawal dates from
   before its restart. Until it hears, a late renewal can boost it.
@@ -139,9 +141,9 @@ src/process.stet):
 - After each step it has lent its own priority through every pending request within the last renewal
   period, and at once if that priority changed. It has also passed on the latest loan of each origin
   that's above its own priority. Both leave out a process that's on the loan's path.
-- It sends only withdrawals that it knows of. When one covers the latest renewal that it sent of a
-  loan, and that hasn't expired, it sends a withdrawal of it to the same process. This leaves out a
-  loan that's dated in the future.
+- It sends only withdrawals that it knows of. When it learns that a loan is withdrawn, it tells each
+  process that it lent it to, unless the loan has expired or was renewed after the withdrawal. This
+  leaves out a loan that's dated in the future.
 - With each loan it sends the latest drop in that origin's priority that it knows of, if that was
   within that origin's lease.
 
@@ -152,8 +154,9 @@ src/process.stet):
   no other was valid, or the loan was still valid but no longer needed.
 - Of equal loans, the one that's picked to name a new boost is the last to expire.
 
-**Proved of the measuring** (src/gaps.stet and src/seeds.stet). It takes as given the timelines, the
-due priorities with their chains, and what was noted of the script and the messages:
+**Proved of the measuring** (src/gaps.stet and src/seeds.stet). These proofs trust what the gaps are
+worked out from: the timelines, the due priorities with their chains, and the records of how each
+request ended, which loans were sent and when they expire, and who restarted.
 - Each millisecond that a process is low or high lies in exactly one gap, and no other does. Gaps
   are in order of time, and two that touch differ in a priority, the cause or the path.
 - At every millisecond of a gap, its priorities, path and cause are those that the rules above give.
@@ -163,12 +166,15 @@ due priorities with their chains, and what was noted of the script and the messa
 **Only tested,** on random scripts that are checked against plain models at every millisecond
 (src/audit.tests, and the tests beside the measuring code). They have five processes, with crashes
 and with links that fail and recover, and some have mixed timings.
-- That each event of the script reaches the right processes, and that the channels deliver what
-  they didn't lose. So it's only tested that a withdrawal names something that really ended, and
-  that each request on a boost's path was pending when the loan went through it.
-- That urgency gets through. It crosses every link that's sound or has recovered, once nothing has
-  changed for a renewal period plus the delays. Until then a boost may dip, as NOTES.md says. With
-  all links sound, the priorities settle to a central scheduler's.
+- That each process starts at the priority that the script gives it, that each event reaches the
+  right processes, and that the channels deliver what they didn't lose. So it's only tested that a
+  withdrawal names something that really ended, and that each request on a boost's path was pending
+  when the loan went through it.
+- That urgency gets through, provided that each lease covers its renewal period plus the delays
+  along the path. With a shorter lease it may flicker or never arrive, with no warning. Otherwise it
+  crosses every link that's sound or has recovered, once nothing has changed for a renewal period
+  plus the delays. Until then a boost may dip, as NOTES.md says. With all links sound, the
+  priorities settle to a central scheduler's. Only that last part is tested with mixed timings.
 - That a loan from before a drop in priority never boosts a process that has had one from after it,
   by any path. This leaves out an origin that crashed in between.
 - That exactly the refused loans are listed, with true reasons, and that the totals are right.
