@@ -71,3 +71,46 @@ The first four are gaps that NOTES.md names. Timings and delays are the defaults
 6. **Should a loan that arrives in the millisecond of its request's reply be listed as refused?**
    With `at 0 request r a -> b` and `at 4 reply r`, the loan that arrives at 5 is listed. With
    `at 5 reply r`, it gives no boost either, and isn't listed.
+
+## 2027-01-06, of 75df52d
+I found no new bug. The code is the same as in the review above, so its bug is still open.
+
+**Tried,** all on the built program, looking where that review didn't:
+- What the processes send, which it took as given. In 3,000 random scripts of up to 12 processes
+  with mixed timings, an outside model checked 5.2 million messages. Each loan and withdrawal was
+  one that the sender could send, none of the loans was sent twice, and each origin's latest was
+  passed on at once. Where each lease covered its renewal period plus the delays, urgency
+  crossed every sound or recovered link. With no faults, no boost outlasted the delays.
+- The ticket's promise about scripts with no timings of their own, against a build of 6eb7693.
+  2,000 random scripts gave the same text under `--messages`, `--gaps` and `--seeds`. Seven timed
+  runs, each the best of five, were from 11% faster to 3% (0.02 s) slower.
+- The channels. Over 200,000 messages for each of four settings, the losses matched their rate, and
+  the delays were even over their range, up to 10^15.
+- The three examples cut short at every byte, and 6,000 copies with words or lines changed. Each
+  gave a report, or else a mistake with its line number.
+- Scripts reached through links, `/dev/stdin` and a slow pipe; odd file names; repeated and
+  misshapen options; wide and joined letters in names; and a tab that's more urgent when hidden.
+- For speed: ordinary work after a burst has ended, crashes among many pending requests, and tab
+  switches above a circle of 1,000. An hour of 50 tabs and 300,000 requests, with the ticket's
+  timings and 10% loss, took 6 s under `--gaps`.
+
+### For the owner to decide
+All of these follow README.md and NOTES.md. The first two have `sync` (priority 5, `lease 60000
+renew 20000`), `net` (3) and `disk` (1), and begin with `at 0 request a sync -> net`.
+
+1. **Should the end of a request be repeated, as a fall in priority is?** net waits on the disk from
+   0. It replies to `a` at 50, and its link to the disk loses that one millisecond's message. The
+   disk is then high for 50..60000, though it hears from net every 100 ms, and net knows.
+2. **Should a restart cost a whole renewal period, even for a request that's made after it?** The
+   disk crashes at 10 and restarts at 20, and net begins to wait on it at 1000. Nothing is lost or
+   withdrawn, but the disk is low for 1000..20010, as sync's loan was issued before the restart.
+3. **Should the totals count messages that reach a process while it's down?** If `b` is down from 0
+   to the end at 250, and `a` waits on it, they say "3 messages sent, 0 lost", and `--messages` says
+   that each arrives. None was delivered.
+4. **Are these slow cases acceptable?** None is of a size that I'd expect of a browser.
+   - 100,000 pairs of processes each have a request from 0, and every waiter crashes at 10. That
+     takes 46 s, against 2 s if they cancel. A typo on the last line takes 45 s to be reported.
+     test/large.sh had this shape, with half as many pairs, until c624db0.
+   - 50,000 short requests go to a process with 5,000 idle waiters. That takes 22 s for 110,000
+     messages if the waiters have `lease 600000 renew 300000`, and 0.4 s once their loans have expired.
+   - A process that waits only on itself sends nothing, but takes 20 s to reach `at 10000000000 end`.
