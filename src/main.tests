@@ -706,3 +706,30 @@ test "rule 9: the same timings on every process give the same report as on the l
     }
   }
 }
+
+test "a lone CR ends a line, and so a comment" with scenarios {
+  input = "# a tab waits on net\rtab news hidden 1 visible 9\r"
+    + "process net priority 3  # the network service\rat 0 switch news\r"
+    + "at 10 request page news -> net\rat 50 reply page\rat 100 end\r"
+  expected = """
+    net 10..15 ran 3 due 9 (page delayed): news -[page]-> net
+
+    news: low 0 ms, high 0 ms
+    net: low 5 ms, high 0 ms
+
+    Seed 1: 2 messages sent, 0 lost. 0 loans expired on the way.
+
+    """
+  with_tool(() => {
+    expect run_command("- --gaps", input: input) == CommandResult { stdout: expected }
+  })
+}
+
+test "a mistake's line number counts each kind of line end once" with scenarios {
+  input = "# mixed line ends\rprocess net priority 3\r\n\rprocess disk priority 1\nat 0 crsh net\r"
+  with_tool(() => {
+    refusal = run_command("-", input: input)
+    expect refusal.exit_code == 1 and refusal.stdout == ""
+    expect refusal.stderr.starts_with("urgency: line 5: ")
+  })
+}
