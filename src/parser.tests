@@ -109,3 +109,33 @@ test mistake {
   "at 1 request r a -> b; at 2 crash a; at 3 cancel r" => "nobody is waiting for r any more"
   "at 1 request r a -> b; at 2 crash a; at 3 reply r" => "nothing"
 }
+
+table LineEnd | text: Str {
+  lf          | "\n"
+  cr_lf       | "\r\n"
+  cr          | "\r"
+}
+
+type Filler = blank | comment | declaration | commented_declaration
+
+test "every line is read and counted, however each one ends" (lines: List<(Filler, LineEnd)>) {
+  var text = "", names = List<Text>()
+  for index, (filler, end) in lines {
+    if filler is :declaration | :commented_declaration {
+      text.add("process p{index} priority 1")
+      names.push("p{index}")
+    }
+
+    if filler is :comment | :commented_declaration { text.add("# a comment") }
+
+    // With nothing between them, these would be one line end.
+    if text.ends_with("\r") and end is :lf { text.add(" ") }
+    text.add(end.text)
+  }
+
+  expect parse(text).members.map(member => member.name) == names
+  expect parse("{text}at 0 crash gpu") fails ScriptError {
+    line: lines.size + 1,
+    message: "there's no process gpu",
+  }
+}
