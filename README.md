@@ -73,7 +73,8 @@ seed is the lowest that gives the worst, so `--gaps --seed 38` shows what happen
 
 ## Scripts
 Settings come first, and then events in order of time. Times are whole milliseconds up to 10^15. A
-higher priority is more urgent, and 0 is the lowest. `#` begins a comment.
+higher priority is more urgent, and 0 is the lowest. `#` begins a comment. LF, CR LF and a lone CR
+each end one line.
 
 | Line | Meaning |
 |-|-|
