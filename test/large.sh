@@ -63,3 +63,15 @@ timeout 20 "$PROGRAM" pairs > out || { echo "the pairs failed, or took over 20 s
 awk '$3 == "lent" { i = substr($5, 2); right += $1 == (i + 5) ".." (i + 100 + i) }
   END { exit right != 50000 }' out ||
   { echo "a pair's boost didn't last for its lender's lease"; exit 1; }
+
+# Twice as many pairs, whose requests are all pending when the lenders crash together.
+awk 'BEGIN {
+  for (i = 0; i < 100000; i++) {
+    print "process a" i " priority 9 lease " 100 + i " renew 50\nprocess b" i " priority 1"
+  }
+  for (i = 0; i < 100000; i++) print "at 0 request r" i " a" i " -> b" i
+  for (i = 0; i < 100000; i++) print "at 10 crash a" i
+}' > together
+timeout 20 "$PROGRAM" together > out || { echo "the crashes failed, or took over 20 s"; exit 1; }
+awk '$3 == "lent" && $1 == "5.." (100 + substr($5, 2)) { right++ } END { exit right != 100000 }' out ||
+  { echo "a boost didn't last for the lease of a lender that crashed with the others"; exit 1; }
