@@ -38,7 +38,7 @@ type Parser {
   down: Set<ProcessId> = Set(),
 
   // The two ends of a request can disagree, as when a reply crosses a cancellation.
-  awaited: Set<RequestId> = Set(),
+  awaited: List<Set<RequestId>> = [],  // By waiter, so that a crash visits nobody else's.
   answered: Set<RequestId> = Set(),
   end: Time? = none,
 }
@@ -104,6 +104,7 @@ fn Parser.declare(edit self, take member: Member) {
   if @processes.has(member.name) { fail Mistake { message: "{member.name} is declared twice" } }
   @processes[member.name] = ProcessId { number: @script.members.size }
   @script.members.push(member)
+  @awaited.push(Set())
 }
 
 fn Parser.read_event(edit self, at: Time, words: [Str]) {
@@ -130,7 +131,7 @@ fn Parser.read_action(edit self, words: [Str]) -> Action {
     ["reply", name] => :reply(@answer_request(name))
     ["cancel", name] => {
       id = @request(name)
-      if @awaited.swap_remove(id) { return :cancel(id) }
+      if @stop_waiting(id) { return :cancel(id) }
       fail Mistake { message: "nobody is waiting for {name} any more" }
     }
     ["switch", name] => {
@@ -142,7 +143,7 @@ fn Parser.read_action(edit self, words: [Str]) -> Action {
       id = @process(name)
       @check_running(id)
       @down.add(id)
-      @awaited.retain(request => @script.request(request).from != id)
+      @awaited[id.number].clear()
       :crash(id)
     }
     ["restart", name] => {
@@ -168,9 +169,9 @@ fn Parser.open_request(edit self, name: Str, from: Str, to: Str) -> RequestId {
   @check_running(request.from)
 
   id = RequestId { number: @script.requests.size }
+  @awaited[request.from.number].add(id)
   @script.requests.push(request)
   @requests[name] = id
-  @awaited.add(id)
   id
 }
 
@@ -179,8 +180,13 @@ fn Parser.answer_request(edit self, name: Str) -> RequestId {
   if @answered.has(id) { fail Mistake { message: "{name} has already had its reply" } }
   @check_running(@script.request(id).to)
   @answered.add(id)
-  _ = @awaited.swap_remove(id)
+  _ = @stop_waiting(id)
   id
+}
+
+// Returns false if its waiter had stopped already.
+fn Parser.stop_waiting(edit self, id: RequestId) -> Bool {
+  @awaited[@script.request(id).from.number].swap_remove(id)
 }
 
 fn Parser.process(self, name: Str) -> ProcessId {

@@ -108,6 +108,7 @@ test mistake {
   "at 1 request r a -> b; at 2 reply r; at 3 cancel r" => "nobody is waiting for r any more"
   "at 1 request r a -> b; at 2 crash a; at 3 cancel r" => "nobody is waiting for r any more"
   "at 1 request r a -> b; at 2 crash a; at 3 reply r" => "nothing"
+  "at 1 request r a -> b; at 2 crash b; at 3 cancel r" => "nothing"
 }
 
 table LineEnd | text: Str {
