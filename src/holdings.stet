@@ -24,6 +24,8 @@ pub type Holdings {
 
 pub fn Holdings.new() -> Holdings { Holdings {} }
 
+pub fn Holdings.issued(self, loan: Loan) -> Time? { @loans.get(loan)?.issued }
+
 // Adds a loan, or renews it.
 pub fn Holdings.put(edit self, grant: Grant, expires: Time) {
   loan = grant.loan

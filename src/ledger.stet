@@ -1,4 +1,5 @@
 // One process's record of the loans that it holds, which decides the priority that it runs at.
+import ./holdings { Holdings }
 import ./leases { Leases }
 import ./loans { Basis, Grant, Loan, Priority, ProcessId, Time, Withdrawal, has_expired }
 
@@ -11,7 +12,7 @@ pub type Ledger {
   pub readonly now: Time,
 
   // Each valid loan, and the latest time that it's known to have been issued.
-  pub readonly held: Map<Loan, Time> = Map(),
+  pub readonly held: Holdings = Holdings(),
 
   // When each basis was last withdrawn, if that may still cover a grant that hasn't expired.
   withdrawn: Map<Basis, Time> = Map(),
@@ -24,14 +25,16 @@ pub type Ledger {
   claim @started <= @now
 
   // It holds only valid grants that it has received.
-  claim every loan, issued in @held {
-    @received.has(Grant { loan, issued }) and @is_valid(loan, issued)
+  claim every loan, held in @held.loans {
+    @received.has(Grant { loan, issued: held.issued })
+      and @is_valid(loan, held.issued)
+      and held.expires == held.issued + @leases.of(loan.origin)
   }
 
   // It holds every valid grant that it has received, or a later renewal of the same loan.
   claim every grant in @received {
     if @is_valid(grant.loan, grant.issued) {
-      @held.get(grant.loan) is some(issued) and issued >= grant.issued
+      @held.issued(grant.loan) is some(issued) and issued >= grant.issued
     }
   }
 
@@ -83,9 +86,7 @@ pub fn Ledger.priority(self, own: Priority) -> Priority {
     @is_valid(grant.loan, grant.issued) and result == grant.loan.priority
   }
 
-  var highest = own
-  for loan, _ in @held { highest = max(highest, loan.priority) }
-  highest
+  max(own, @held.highest_priority() else own)
 }
 
 // Returns none if the grant is valid. Of several withdrawals, it names the earliest.
@@ -149,8 +150,8 @@ pub fn Ledger.receive(edit self, grant: Grant) -> Flaw? {
   claim (result is none) == @is_valid(grant.loan, grant.issued)
 
   flaw = @flaw(grant.loan, grant.issued)
-  is_stale = @held.get(grant.loan) is some(issued) and issued >= grant.issued
-  if flaw is none and not is_stale { @held[grant.loan] = grant.issued }
+  is_stale = @held.issued(grant.loan) is some(issued) and issued >= grant.issued
+  if flaw is none and not is_stale { @held.put(grant, @leases.expiry(grant.loan, grant.issued)) }
   @received = proof_only(@received + [grant])
   flaw
 }
@@ -161,7 +162,10 @@ pub fn Ledger.withdraw(edit self, withdrawal: Withdrawal) {
 
   is_known = @withdrawn.get(withdrawal.basis) is some(at) and at >= withdrawal.at
   if not is_known {
-    @held.retain((loan, issued) => not withdrawal.covers(loan, issued))
+    for loan in @held.resting_on(withdrawal.basis) {
+      if @held.issued(loan) is some(issued) and issued < withdrawal.at { @held.remove(loan) }
+    }
+
     @withdrawn[withdrawal.basis] = withdrawal.at
   }
 
@@ -178,7 +182,7 @@ pub fn Ledger.advance(edit self, now: Time) {
     last_swept: @last_swept,
   })
 
-  @held.retain((loan, issued) => not has_expired(issued, @leases.of(loan.origin), now))
+  while @held.expired(now) is some(loan) { @held.remove(loan) }
 
   // Any origin's loan may have gone through a request, so withdrawals are kept for the longest
   // lease. Once a lease is often enough to forget, and keeps a step from visiting every withdrawal.

@@ -153,12 +153,12 @@ spec fn Process.is_waiting(self, hop: Hop) -> Bool {
 // Says that the latest loan of each origin that's above its own priority has gone through this
 // request, unless that leads back to a process that the loan has been to.
 spec fn Process.has_passed_all_on(self, hop: Hop) -> Bool {
-  every loan, issued in @ledger.held {
-    loan.priority <= @own_priority or any latest, renewed in @ledger.held {
+  every loan, held in @ledger.held.loans {
+    loan.priority <= @own_priority or any latest, renewed in @ledger.held.loans {
       latest.origin == loan.origin
         and latest.priority > @own_priority
-        and renewed >= issued
-        and has_lent(@sent, latest, hop, renewed)
+        and renewed.issued >= held.issued
+        and has_lent(@sent, latest, hop, renewed.issued)
     }
   }
 }
@@ -256,19 +256,19 @@ pub fn Process.step(edit self, now: Time, inputs: [Input]) -> Output {
 // Says that no loan expires, and no renewal falls due, before this time. A process that has only
 // just started needs its first step at once.
 pub spec fn Process.can_sleep_until(self, time: Int) -> Bool {
-  every loan, issued in @ledger.held { time <= issued + @ledger.leases.of(loan.origin) }
+  every loan, held in @ledger.held.loans { time <= held.issued + @ledger.leases.of(loan.origin) }
     and every wait in @waits { time <= wait.renew_at }
     and (@last_step is not none or time <= @ledger.started)
 }
 
 pub spec fn Process.is_idle(self) -> Bool {
-  @ledger.held.size == 0 and @waits.size == 0 and @last_step is not none
+  @ledger.held.loans.size == 0 and @waits.size == 0 and @last_step is not none
 }
 
 // When it next needs a step, to renew a loan or to drop one, if nothing else happens first.
 pub fn Process.next_deadline(self) -> Time? {
-  claim every loan, issued in @ledger.held {
-    result is some(time) and time <= issued + @ledger.leases.of(loan.origin)
+  claim every loan, held in @ledger.held.loans {
+    result is some(time) and time <= held.issued + @ledger.leases.of(loan.origin)
   }
 
   claim every wait in @waits { result is some(time) and time <= wait.renew_at }
@@ -276,13 +276,9 @@ pub fn Process.next_deadline(self) -> Time? {
     if result is some(time) { time > @ledger.now and @can_sleep_until(time) } else { @is_idle() }
   }
 
-  var earliest = @waits.min_by(wait => wait.renew_at)?.renew_at
-  for loan, issued in @ledger.held {
-    expiry = @ledger.leases.expiry(loan, issued)
-    earliest = min(earliest else expiry, expiry)
-  }
-
-  earliest
+  renewal = @waits.min_by(wait => wait.renew_at)?.renew_at
+  expiry = @ledger.held.next_expiry() else return renewal
+  min(renewal else expiry, expiry)
 }
 
 fn Process.handle(edit self, input: Input) -> List<Refusal> {
@@ -411,27 +407,29 @@ fn Process.lend(edit self) -> List<Message> {
 // Returns the latest grant of each origin. Passing on every path would take exponentially many
 // messages. A loan that's no higher than the process's own priority adds nothing to its own loan.
 fn worth_passing_on(ledger: Ledger, own: Priority) -> List<Grant> {
-  claim every grant in result { ledger.held.get(grant.loan) == grant.issued }
+  claim every grant in result { ledger.held.issued(grant.loan) == grant.issued }
   claim every grant in result { grant.loan.priority > own }
-  claim every loan, issued in ledger.held {
-    loan.priority <= own
-      or any grant in result { grant.loan.origin == loan.origin and grant.issued >= issued }
+  claim every loan, held in ledger.held.loans {
+    loan.priority <= own or any grant in result {
+      grant.loan.origin == loan.origin and grant.issued >= held.issued
+    }
   }
 
   var latest = Map<ProcessId, Grant>()
-  for loan, issued in ledger.held {
+  for loan, held in ledger.held.loans {
     invariant every origin, grant in latest {
       grant.loan.origin == origin
         and grant.loan.priority > own
-        and ledger.held.get(grant.loan) == grant.issued
+        and ledger.held.issued(grant.loan) == grant.issued
     }
 
-    invariant every seen, time in ledger.held {
+    invariant every seen, was in ledger.held.loans {
       _rest.has(seen)
         or seen.priority <= own
-        or (latest.get(seen.origin) is some(grant) and grant.issued >= time)
+        or (latest.get(seen.origin) is some(grant) and grant.issued >= was.issued)
     }
 
+    issued = held.issued
     is_latest = not (latest.get(loan.origin) is some(other) and other.issued >= issued)
     if loan.priority > own and is_latest { latest[loan.origin] = Grant { loan, issued } }
   }

@@ -62,7 +62,7 @@ pub spec fn describes(state: State, process: Process) -> Bool {
     :own(priority) => priority == process.own_priority and process.should_run_at(priority)
     :boosted(boost) => boost.loan.priority > process.own_priority
       and process.should_run_at(boost.loan.priority)
-      and process.ledger.held.get(boost.loan) == boost.issued
+      and process.ledger.held.issued(boost.loan) == boost.issued
       and boost.ending is :still_held
   }
 }
@@ -70,10 +70,10 @@ pub spec fn describes(state: State, process: Process) -> Bool {
 spec fn has_true_ending(boost: Boost, process: Process) -> Bool {
   match boost.ending {
     :lapsed(flaw) => process.ledger.has_flaw(boost.loan, boost.issued, flaw)
-      and not process.ledger.held.has(boost.loan)
-    :outranked => process.ledger.held.has(boost.loan)
+      and not process.ledger.held.loans.has(boost.loan)
+    :outranked => process.ledger.held.loans.has(boost.loan)
       and (process.own_priority >= boost.loan.priority
-        or any other, _ in process.ledger.held { other.priority > boost.loan.priority })
+        or any other, _ in process.ledger.held.loans { other.priority > boost.loan.priority })
     :still_held | :crashed => false
   }
 }
@@ -129,7 +129,7 @@ pub fn Timeline.record(edit self, process: Process) {
     // Equal loans don't take turns: the one that's named stays until it ends.
     if is_boosted
         and boost.loan.priority == priority
-        and ledger.held.get(boost.loan) is some(issued) {
+        and ledger.held.issued(boost.loan) is some(issued) {
       boost.issued = issued
       return
     }
@@ -157,7 +157,7 @@ pub fn Timeline.record_crash(edit self, now: Time) {
 
 // A loan that's renewed just as its last grant lapses hasn't lapsed.
 fn ending(ledger: Ledger, boost: Boost) -> Ending {
-  if ledger.held.has(boost.loan) { return :outranked }
+  if ledger.held.loans.has(boost.loan) { return :outranked }
   :lapsed(ledger.flaw(boost.loan, boost.issued) else panic("a valid loan is held"))
 }
 
@@ -166,22 +166,19 @@ fn explain(process: Process) -> State {
   claim describes(result, process)
   claim result.priority() == process.priority()
   claim (result is :own(_)) == (process.priority() == process.own_priority)
-  claim if result is :boosted(boost) { process.ledger.held.get(boost.loan) == boost.issued }
-  claim every loan, issued in process.ledger.held {
+  claim if result is :boosted(boost) { process.ledger.held.issued(boost.loan) == boost.issued }
+  claim every loan, held in process.ledger.held.loans {
     leases = process.ledger.leases
     if result is :boosted(boost) and loan.priority == boost.loan.priority {
-      issued + leases.of(loan.origin) <= boost.issued + leases.of(boost.loan.origin)
+      held.issued + leases.of(loan.origin) <= boost.issued + leases.of(boost.loan.origin)
     }
   }
 
   priority = process.priority()
   if priority == process.own_priority { return :own(priority) }
 
-  var equals = process.ledger.held.entry_list()
-  equals.retain(entry => entry.key.priority == priority)
-  latest = equals.max_by(entry => process.ledger.leases.expiry(entry.key, entry.value))
-    else panic("a boost comes from a loan that's held")
-  :boosted(Boost { loan: latest.key, issued: latest.value })
+  strongest = process.ledger.held.strongest() else panic("a boost comes from a loan that's held")
+  :boosted(Boost { loan: strongest.loan, issued: strongest.issued })
 }
 
 // A state that lasted less than a millisecond leaves no span.
