@@ -14,6 +14,9 @@ pub type Ledger {
   // Each valid loan, and the latest time that it's known to have been issued.
   pub readonly held: Holdings = Holdings(),
 
+  // The loans that have arrived, expired or met a withdrawal since the process last asked.
+  pub readonly changed: List<Loan> = [],
+
   // When each basis was last withdrawn, if that may still cover a grant that hasn't expired.
   withdrawn: Map<Basis, Time> = Map(),
   last_swept: Time = 0,
@@ -146,24 +149,35 @@ fn Ledger.withdrawal_after(self, time: Int, basis: Basis) -> Withdrawal? {
 // Takes a grant that has arrived, or returns why it's refused.
 pub fn Ledger.receive(edit self, grant: Grant) -> Flaw? {
   claim @received == old @received + [grant]
-  claim identical(self, Ledger { ..old self, held: @held, received: @received })
+  claim identical(self, Ledger { ..old self, held: @held, changed: @changed, received: @received })
   claim (result is none) == @is_valid(grant.loan, grant.issued)
 
   flaw = @flaw(grant.loan, grant.issued)
   is_stale = @held.issued(grant.loan) is some(issued) and issued >= grant.issued
-  if flaw is none and not is_stale { @held.put(grant, @leases.expiry(grant.loan, grant.issued)) }
+  if flaw is none and not is_stale {
+    @held.put(grant, @leases.expiry(grant.loan, grant.issued))
+    @changed.push(grant.loan)
+  }
+
   @received = proof_only(@received + [grant])
   flaw
 }
 
 pub fn Ledger.withdraw(edit self, withdrawal: Withdrawal) {
   claim @heard == old @heard + [withdrawal]
-  claim identical(self, Ledger { ..old self, held: @held, withdrawn: @withdrawn, heard: @heard })
+  claim identical(self, Ledger {
+    ..old self,
+    held: @held,
+    changed: @changed,
+    withdrawn: @withdrawn,
+    heard: @heard,
+  })
 
   is_known = @withdrawn.get(withdrawal.basis) is some(at) and at >= withdrawal.at
   if not is_known {
     for loan in @held.resting_on(withdrawal.basis) {
       if @held.issued(loan) is some(issued) and issued < withdrawal.at { @held.remove(loan) }
+      @changed.push(loan)
     }
 
     @withdrawn[withdrawal.basis] = withdrawal.at
@@ -178,11 +192,15 @@ pub fn Ledger.advance(edit self, now: Time) {
     ..old self,
     now,
     held: @held,
+    changed: @changed,
     withdrawn: @withdrawn,
     last_swept: @last_swept,
   })
 
-  while @held.expired(now) is some(loan) { @held.remove(loan) }
+  while @held.expired(now) is some(loan) {
+    @held.remove(loan)
+    @changed.push(loan)
+  }
 
   // Any origin's loan may have gone through a request, so withdrawals are kept for the longest
   // lease. Once a lease is often enough to forget, and keeps a step from visiting every withdrawal.
@@ -193,6 +211,12 @@ pub fn Ledger.advance(edit self, now: Time) {
   }
 
   @now = now
+}
+
+pub fn Ledger.take_changes(edit self) -> List<Loan> {
+  claim result == old @changed and identical(self, Ledger { ..old self, changed: [] })
+
+  replace(edit @changed, [])
 }
 
 // A withdrawn loan never boosts the process again, whatever else it has received. That holds for a

@@ -2,6 +2,7 @@
 // it, and it sends only to the processes that it's waiting on.
 part wait
 
+import ./backlog { Backlog }
 import ./ledger { Flaw, Ledger, takes_back }
 import ./leases { Leases }
 import ./loans {
@@ -25,6 +26,7 @@ pub type Process {
   pub readonly ledger: Ledger,
   pub readonly renewal: Period,
   waits: List<Wait> = [],
+  backlog: Backlog = Backlog(),
   pub readonly last_step: Time? = none,
 
   // All that it has ever sent. The claims judge the process by this.
@@ -357,8 +359,17 @@ fn Process.lend(edit self) -> List<Message> {
     }
   }
 
+  changed = @ledger.take_changes()
+  if @waits.is_empty() { return [] }
+
   own = Grant { loan: Loan { origin: @id, priority: @own_priority, path: [] }, issued: @ledger.now }
-  borrowed = worth_passing_on(@ledger, @own_priority)
+  news = @backlog.update(@ledger.held, changed, @own_priority)
+  everything: List<Grant> = if @waits.all(wait => wait.has_caught_up(@own_priority)) {
+    []
+  } else {
+    backlog.all_above(@ledger.held, @own_priority)
+  }
+
   var messages = List<Message>()
   for index, edit wait in @waits {
     // The requests that are done have lent all that they should.
@@ -370,9 +381,7 @@ fn Process.lend(edit self) -> List<Message> {
     }
 
     invariant every done in @waits[..index] {
-      done.is_over
-        or (@ledger.now < done.renew_at
-          and every source in borrowed { has_lent(@sent, source.loan, done.hop, source.issued) })
+      done.is_over or (@ledger.now < done.renew_at and @has_passed_all_on(done.hop))
     }
 
     // A grant that's no longer valid has been settled, unless its request is still to come.
@@ -393,6 +402,7 @@ fn Process.lend(edit self) -> List<Message> {
       }
     }
 
+    borrowed = if wait.has_caught_up(@own_priority) { news } else { everything }
     message = wait.update(@ledger, own, borrowed, @renewal)
     if not message.withdrawals.is_empty() or not message.grants.is_empty() {
       @sent = proof_only(@sent + [message])
@@ -402,37 +412,4 @@ fn Process.lend(edit self) -> List<Message> {
 
   @waits.retain(wait => not wait.is_over)
   messages
-}
-
-// Returns the latest grant of each origin. Passing on every path would take exponentially many
-// messages. A loan that's no higher than the process's own priority adds nothing to its own loan.
-fn worth_passing_on(ledger: Ledger, own: Priority) -> List<Grant> {
-  claim every grant in result { ledger.held.issued(grant.loan) == grant.issued }
-  claim every grant in result { grant.loan.priority > own }
-  claim every loan, held in ledger.held.loans {
-    loan.priority <= own or any grant in result {
-      grant.loan.origin == loan.origin and grant.issued >= held.issued
-    }
-  }
-
-  var latest = Map<ProcessId, Grant>()
-  for loan, held in ledger.held.loans {
-    invariant every origin, grant in latest {
-      grant.loan.origin == origin
-        and grant.loan.priority > own
-        and ledger.held.issued(grant.loan) == grant.issued
-    }
-
-    invariant every seen, was in ledger.held.loans {
-      _rest.has(seen)
-        or seen.priority <= own
-        or (latest.get(seen.origin) is some(grant) and grant.issued >= was.issued)
-    }
-
-    issued = held.issued
-    is_latest = not (latest.get(loan.origin) is some(other) and other.issued >= issued)
-    if loan.priority > own and is_latest { latest[loan.origin] = Grant { loan, issued } }
-  }
-
-  latest.values()
 }

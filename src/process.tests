@@ -104,3 +104,12 @@ test "a fall in priority goes with an origin's loans for as long as that origin'
   sent = process.step(now, [:message(lending(net, from_tab(420, [hop(1, net)])))]).messages
   expect sent[0].withdrawals.has(fall) == (now == 429)
 }
+
+test "a loan that was too low to pass on goes as soon as the process's own priority falls" {
+  var process = started(net, each(1, 9))
+  _ = process.step(0, [:request_sent(hop(2, disk))])
+  _ = process.step(1, [:priority_changed(9)])
+  expect process.step(10, [:message(lending(net, from_tab(5, [hop(1, net)])))]).messages.is_empty()
+  sent = process.step(20, [:priority_changed(1)]).messages
+  expect sent[0].grants[1..] == [from_tab(5, [hop(1, net), hop(2, disk)])]
+}

@@ -7,6 +7,10 @@ type Wait {
   renew_at: Time,
   is_over: Bool = false,
 
+  // The lowest that the process's own priority has been at a step. All that was borrowed above that
+  // has been passed on, unless it's in the backlog.
+  floor: Priority? = none,
+
   // What has been lent through it and is still valid, with the latest issue of each loan.
   lent: Map<Loan, Time> = Map(),
 }
@@ -84,6 +88,9 @@ spec fn Wait.has_only_valid(self, ledger: Ledger) -> Bool {
   every loan, issued in @lent { ledger.is_valid(loan, issued) }
 }
 
+// Says that the request needs only what's in the backlog.
+fn Wait.has_caught_up(self, own: Priority) -> Bool { @floor is some(floor) and floor <= own }
+
 // A withdrawal travels with the loan that takes its place, so that the priority at the other end
 // doesn't dip between them.
 fn Wait.update(
@@ -127,6 +134,7 @@ fn Wait.update(
 
   claim tells_of_falls(result, ledger)
 
+  if not @has_caught_up(own.loan.priority) { @floor = own.loan.priority }
   withdrawals = @take_back(ledger)
   var grants = List<Grant>()
   if not @is_over {
