@@ -2,7 +2,7 @@
 // would take exponentially many messages, and only those that are above its own priority.
 import ./holdings { Holdings, Lender }
 import ./index { Index }
-import ./loans { Grant, Loan, Priority, ProcessId }
+import ./loans { Grant, Priority, ProcessId }
 
 // The lenders whose latest loan may have changed since it was passed on, by negated priority and
 // origin. One that's no higher than the process stays here until the process's own priority falls.
@@ -10,12 +10,15 @@ pub type Backlog { lenders: Index<(Int, Int)> = Index() }
 
 pub fn Backlog.new() -> Backlog { Backlog {} }
 
-// Notes the loans that have changed, and returns what's now to be passed on.
-pub fn Backlog.update(edit self, held: Holdings, changed: [Loan], own: Priority) -> List<Grant> {
-  for loan in changed {
-    for priority in held.priorities_of(loan.origin) {
-      @lenders.add((-priority, loan.origin.number))
-    }
+// Notes the origins whose loans have changed, and returns what's now to be passed on.
+pub fn Backlog.update(
+  edit self,
+  held: Holdings,
+  changed: Set<ProcessId>,
+  own: Priority,
+) -> List<Grant> {
+  for origin in changed {
+    for priority in held.priorities_of(origin) { @lenders.add((-priority, origin.number)) }
   }
 
   var due = List<Lender>()

@@ -1,10 +1,20 @@
 // One process's record of the loans that it holds, which decides the priority that it runs at.
 import ./holdings { Holdings }
 import ./leases { Leases }
-import ./loans { Basis, Grant, Loan, Priority, ProcessId, Time, Withdrawal, has_expired }
+import ./loans { Basis, Grant, Loan, Priority, ProcessId, RequestId, Time, Withdrawal, has_expired }
 
 // Why a grant isn't valid.
 pub type Flaw = withdrawn(Withdrawal) | expired | older_than_process
+
+pub data Changes {
+  doubted: List<Loan> = [],  // Loans that have expired, or rest on something that was withdrawn.
+  origins: Set<ProcessId> = Set(),  // The origins of those, and of the grants that have arrived.
+}
+
+fn Changes.doubt(edit self, take loan: Loan) {
+  @origins.add(loan.origin)
+  @doubted.push(loan)
+}
 
 pub type Ledger {
   pub readonly leases: Leases,
@@ -14,8 +24,8 @@ pub type Ledger {
   // Each valid loan, and the latest time that it's known to have been issued.
   pub readonly held: Holdings = Holdings(),
 
-  // The loans that have arrived, expired or met a withdrawal since the process last asked.
-  pub readonly changed: List<Loan> = [],
+  // What has happened to them since the process last asked.
+  pub readonly changes: Changes = Changes {},
 
   // When each basis was last withdrawn, if that may still cover a grant that hasn't expired.
   withdrawn: Map<Basis, Time> = Map(),
@@ -141,6 +151,8 @@ pub fn Ledger.recent_fall(self, origin: ProcessId) -> Withdrawal? {
   @withdrawal_after(@now - @leases.of(origin), :priority_of(origin))
 }
 
+pub fn Ledger.knows_end_of(self, basis: Basis) -> Bool { @withdrawn.has(basis) }
+
 fn Ledger.withdrawal_after(self, time: Int, basis: Basis) -> Withdrawal? {
   at = try @withdrawn.get(basis)
   if time < at { Withdrawal { basis, at } } else { none }
@@ -149,14 +161,14 @@ fn Ledger.withdrawal_after(self, time: Int, basis: Basis) -> Withdrawal? {
 // Takes a grant that has arrived, or returns why it's refused.
 pub fn Ledger.receive(edit self, grant: Grant) -> Flaw? {
   claim @received == old @received + [grant]
-  claim identical(self, Ledger { ..old self, held: @held, changed: @changed, received: @received })
+  claim identical(self, Ledger { ..old self, held: @held, changes: @changes, received: @received })
   claim (result is none) == @is_valid(grant.loan, grant.issued)
 
   flaw = @flaw(grant.loan, grant.issued)
   is_stale = @held.issued(grant.loan) is some(issued) and issued >= grant.issued
   if flaw is none and not is_stale {
     @held.put(grant, @leases.expiry(grant.loan, grant.issued))
-    @changed.push(grant.loan)
+    @changes.origins.add(grant.loan.origin)
   }
 
   @received = proof_only(@received + [grant])
@@ -168,16 +180,16 @@ pub fn Ledger.withdraw(edit self, withdrawal: Withdrawal) {
   claim identical(self, Ledger {
     ..old self,
     held: @held,
-    changed: @changed,
+    changes: @changes,
     withdrawn: @withdrawn,
     heard: @heard,
   })
 
   is_known = @withdrawn.get(withdrawal.basis) is some(at) and at >= withdrawal.at
   if not is_known {
-    for loan in @held.resting_on(withdrawal.basis) {
+    for loan in take @held.resting_on(withdrawal.basis) {
       if @held.issued(loan) is some(issued) and issued < withdrawal.at { @held.remove(loan) }
-      @changed.push(loan)
+      @changes.doubt(loan)
     }
 
     @withdrawn[withdrawal.basis] = withdrawal.at
@@ -192,14 +204,14 @@ pub fn Ledger.advance(edit self, now: Time) {
     ..old self,
     now,
     held: @held,
-    changed: @changed,
+    changes: @changes,
     withdrawn: @withdrawn,
     last_swept: @last_swept,
   })
 
   while @held.expired(now) is some(loan) {
     @held.remove(loan)
-    @changed.push(loan)
+    @changes.doubt(loan)
   }
 
   // Any origin's loan may have gone through a request, so withdrawals are kept for the longest
@@ -213,10 +225,11 @@ pub fn Ledger.advance(edit self, now: Time) {
   @now = now
 }
 
-pub fn Ledger.take_changes(edit self) -> List<Loan> {
-  claim result == old @changed and identical(self, Ledger { ..old self, changed: [] })
+pub fn Ledger.take_changes(edit self) -> Changes {
+  claim identical(result, old @changes)
+  claim identical(self, Ledger { ..old self, changes: Changes {} })
 
-  replace(edit @changed, [])
+  replace(edit @changes, Changes {})
 }
 
 // A withdrawn loan never boosts the process again, whatever else it has received. That holds for a

@@ -27,6 +27,7 @@ pub type Process {
   pub readonly renewal: Period,
   waits: List<Wait> = [],
   backlog: Backlog = Backlog(),
+  own_loans: List<Loan> = [],  // One for each priority of its own that it has lent.
   pub readonly last_step: Time? = none,
 
   // All that it has ever sent. The claims judge the process by this.
@@ -241,6 +242,7 @@ pub fn Process.step(edit self, now: Time, inputs: [Input]) -> Output {
   // No loan gets ahead of the news that its origin lowered its priority.
   claim every message in result.messages { tells_of_falls(message, @ledger) }
 
+  since = @ledger.now
   @last_step = now
   @ledger.advance(now)
   var refusals = List<Refusal>()
@@ -252,7 +254,7 @@ pub fn Process.step(edit self, now: Time, inputs: [Input]) -> Output {
     refusals.append(@handle(input))
   }
 
-  Output { messages: @lend(), refusals }
+  Output { messages: @lend(since), refusals }
 }
 
 // Says that no loan expires, and no renewal falls due, before this time. A process that has only
@@ -341,8 +343,8 @@ fn Process.change_priority(edit self, priority: Priority) {
   for edit wait in @waits { wait.renew_at = now }
 }
 
-// Tells each process that this one waits on what has changed for it.
-fn Process.lend(edit self) -> List<Message> {
+// Tells each process that this one waits on what has changed for it since its last step.
+fn Process.lend(edit self, since: Time) -> List<Message> {
   claim identical(self, Process { ..old self, waits: @waits, sent: @sent })
   claim @sent == old @sent + result
   claim every hop: Hop { @is_waiting(hop) == (old self).is_waiting(hop) }
@@ -359,17 +361,20 @@ fn Process.lend(edit self) -> List<Message> {
     }
   }
 
-  changed = @ledger.take_changes()
+  changes = @ledger.take_changes()
   if @waits.is_empty() { return [] }
 
   own = Grant { loan: Loan { origin: @id, priority: @own_priority, path: [] }, issued: @ledger.now }
-  news = @backlog.update(@ledger.held, changed, @own_priority)
+  news = @backlog.update(@ledger.held, changes.origins, @own_priority)
   everything: List<Grant> = if @waits.all(wait => wait.has_caught_up(@own_priority)) {
     []
   } else {
     backlog.all_above(@ledger.held, @own_priority)
   }
 
+  @own_loans.push_unique(own.loan)
+  var doubts = Doubts { loans: changes.doubted, since }
+  if @ledger.knows_end_of(:priority_of(@id)) { doubts.loans.extend(@own_loans) }
   var messages = List<Message>()
   for index, edit wait in @waits {
     // The requests that are done have lent all that they should.
@@ -403,7 +408,7 @@ fn Process.lend(edit self) -> List<Message> {
     }
 
     borrowed = if wait.has_caught_up(@own_priority) { news } else { everything }
-    message = wait.update(@ledger, own, borrowed, @renewal)
+    message = wait.update(@ledger, doubts, own, borrowed, @renewal)
     if not message.withdrawals.is_empty() or not message.grants.is_empty() {
       @sent = proof_only(@sent + [message])
       messages.push(message)

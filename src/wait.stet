@@ -11,9 +11,17 @@ type Wait {
   // has been passed on, unless it's in the backlog.
   floor: Priority? = none,
 
-  // What has been lent through it and is still valid, with the latest issue of each loan.
-  lent: Map<Loan, Time> = Map(),
+  // What has been lent through it, by the loan that each extends. A grant that has expired may stay
+  // here for as long as that loan is held.
+  lent: Map<Loan, Lent> = Map(),
+  next_number: Int = 0,
 }
+
+// The latest issue of a loan. They're numbered as they're first lent, and withdrawn in that order.
+data Lent { grant: Grant, number: Int }
+
+// The loans that may have been withdrawn or have expired since the process's step at `since`.
+data Doubts { loans: List<Loan>, since: Time }
 
 spec fn was_sent(sent: [Message], to: ProcessId, grant: Grant) -> Bool {
   any message in sent { message.to == to and message.grants.has(grant) }
@@ -39,12 +47,11 @@ spec fn has_lent(sent: [Message], source: Loan, hop: Hop, since: Int) -> Bool {
 
 // The same, going by the wait's own record.
 spec fn Wait.has_noted(self, source: Loan, since: Int) -> Bool {
-  has_been_to(source, @hop.to)
-    or any loan, issued in @lent { extends(loan, source, @hop) and issued >= since }
+  has_been_to(source, @hop.to) or (@lent.get(source) is some(lent) and lent.grant.issued >= since)
 }
 
 spec fn Wait.has_sent_its_loans(self, sent: [Message]) -> Bool {
-  every loan, issued in @lent { was_sent(sent, @hop.to, Grant { loan, issued }) }
+  every _, lent in @lent { was_sent(sent, @hop.to, lent.grant) }
 }
 
 spec fn Wait.has_renewed(self, sent: [Message], own: Loan, renewal: Period) -> Bool {
@@ -55,10 +62,14 @@ spec fn has_ended(ledger: Ledger, request: RequestId) -> Bool {
   any withdrawal in ledger.heard { withdrawal.basis == :request(request) }
 }
 
+spec fn has_run_out(ledger: Ledger, grant: Grant) -> Bool {
+  ledger.now >= grant.issued + ledger.leases.of(grant.loan.origin)
+}
+
 // Says that a grant that was sent to a process needs no withdrawal, or has had one. The last case
 // takes a grant that's dated in the future, which no process sends.
 spec fn is_settled(sent: [Message], ledger: Ledger, to: ProcessId, grant: Grant) -> Bool {
-  ledger.now >= grant.issued + ledger.leases.of(grant.loan.origin)
+  has_run_out(ledger, grant)
     or any message in sent { message.to == to and settles(message, grant) }
     or is_dated_after_its_request(ledger, grant)
 }
@@ -77,15 +88,17 @@ spec fn is_dated_after_its_request(ledger: Ledger, grant: Grant) -> Bool {
 }
 
 spec fn Wait.tracks(self, to: ProcessId, grant: Grant) -> Bool {
-  @hop.to == to and @lent.get(grant.loan) == grant.issued
+  @hop.to == to and any _, lent in @lent { lent.grant == grant }
 }
 
 spec fn Wait.is_sound(self, ledger: Ledger) -> Bool {
-  every loan, issued in @lent { loan.path.last() == @hop and issued >= ledger.started }
+  every source, lent in @lent {
+    extends(lent.grant.loan, source, @hop) and lent.grant.issued >= ledger.started
+  }
 }
 
 spec fn Wait.has_only_valid(self, ledger: Ledger) -> Bool {
-  every loan, issued in @lent { ledger.is_valid(loan, issued) }
+  every _, lent in @lent { ledger.is_valid(lent.grant.loan, lent.grant.issued) }
 }
 
 // Says that the request needs only what's in the backlog.
@@ -96,6 +109,7 @@ fn Wait.has_caught_up(self, own: Priority) -> Bool { @floor is some(floor) and f
 fn Wait.update(
   edit self,
   ledger: Ledger,
+  doubts: Doubts,
   own: Grant,
   borrowed: [Grant],
   renewal: Period,
@@ -104,8 +118,8 @@ fn Wait.update(
   claim @hop == old @hop and @is_over == old @is_over and result.to == @hop.to
   claim every withdrawal in result.withdrawals { ledger.heard.has(withdrawal) }
   claim every grant in result.grants { not @is_over and grant.loan.path.last() == @hop }
-  claim every loan, issued in @lent {
-    (old @lent).get(loan) == issued or result.grants.has(Grant { loan, issued })
+  claim every source, lent in @lent {
+    (old @lent).get(source) == lent or result.grants.has(lent.grant)
   }
 
   claim if @is_over or ledger.now < old @renew_at {
@@ -121,36 +135,36 @@ fn Wait.update(
   }
 
   // It stops tracking a grant only when that's settled, and settles each that's no longer valid.
-  claim every loan, issued in old @lent {
-    ledger.now >= issued + ledger.leases.of(loan.origin)
-      or settles(result, Grant { loan, issued })
-      or (ledger.is_valid(loan, issued) and @lent.get(loan) == issued)
+  claim every source, lent in old @lent {
+    has_run_out(ledger, lent.grant)
+      or settles(result, lent.grant)
+      or (ledger.is_valid(lent.grant.loan, lent.grant.issued) and @lent.get(source) == lent)
   }
 
   claim not @is_over or @has_only_valid(ledger)
-  claim every grant in result.grants {
-    @lent.get(grant.loan) == grant.issued or settles(result, grant)
-  }
+  claim every grant in result.grants { @tracks(result.to, grant) or settles(result, grant) }
 
   claim tells_of_falls(result, ledger)
 
   if not @has_caught_up(own.loan.priority) { @floor = own.loan.priority }
-  withdrawals = @take_back(ledger)
+  withdrawals = @take_back(ledger, doubts)
   var grants = List<Grant>()
   if not @is_over {
     if ledger.now >= @renew_at {
       @renew_at = ledger.now + renewal
-      if @pass_on(own) is some(grant) { grants.push(grant) }
+      if @pass_on(ledger, own) is some(grant) { grants.push(grant) }
     }
 
     for source in borrowed {
       invariant every grant in grants {
-        @lent.get(grant.loan) is some(issued)
-          and issued >= grant.issued
-          and grants.has(Grant { loan: grant.loan, issued })
+        any _, lent in @lent {
+          lent.grant.loan == grant.loan
+            and lent.grant.issued >= grant.issued
+            and grants.has(lent.grant)
+        }
       }
 
-      if @pass_on(source) is some(grant) { grants.push(grant) }
+      if @pass_on(ledger, source) is some(grant) { grants.push(grant) }
     }
   }
 
@@ -176,48 +190,59 @@ fn with_falls(take message: Message, ledger: Ledger) -> Message {
 
 // Extends a grant through this request. Returns none if that has been sent already, or if it would
 // go around a circle, back to a process that it has been through.
-fn Wait.pass_on(edit self, source: Grant) -> Grant? {
+fn Wait.pass_on(edit self, ledger: Ledger, source: Grant) -> Grant? {
   claim @hop == old @hop
   claim if result is some(grant) { continues(grant, source, @hop.to) }
 
   if source.loan.has_visited(@hop.to) { return none }
-  loan = source.loan.extended(@hop)
-  if @lent.get(loan) is some(issued) and issued >= source.issued { return none }
-  @lent[loan] = source.issued
-  Grant { loan, issued: source.issued }
+  if edit @lent.get(source.loan) is some(lent) {
+    if lent.grant.issued >= source.issued { return none }
+    if ledger.now < ledger.leases.expiry(source.loan, lent.grant.issued) {
+      lent.grant.issued = source.issued
+      return lent.grant
+    }
+  }
+
+  grant = Grant { loan: source.loan.extended(@hop), issued: source.issued }
+  @lent[source.loan] = Lent { grant, number: @next_number }
+  @next_number += 1
+  grant
 }
 
 // Forgets what was lent and is no longer valid, and returns the withdrawals that caused any of it.
-fn Wait.take_back(edit self, ledger: Ledger) -> List<Withdrawal> {
-  proved require @is_sound(ledger)
-  claim identical(self, Wait { ..old self, lent: @lent })
-  claim every cause in result { ledger.heard.has(cause) }
-  claim every loan, issued in @lent {
-    (old @lent).get(loan) == issued and ledger.is_valid(loan, issued)
-  }
-
-  claim every loan, issued in old @lent {
-    @lent.get(loan) == issued
-      or ledger.now >= issued + ledger.leases.of(loan.origin)
-      or any cause in result { takes_back(cause, loan, issued) }
-  }
-
+fn Wait.take_back(edit self, ledger: Ledger, doubts: Doubts) -> List<Withdrawal> {
+  var ended = @forget_invalid(ledger, doubts.loans)
+  ended.sort_by(lent => lent.number)
   var causes = List<Withdrawal>()
-  for loan, issued in @lent {
-    invariant every seen, time in @lent {
-      _rest.has(seen)
-        or ledger.now >= time + ledger.leases.of(seen.origin)
-        or ledger.is_valid(seen, time)
-        or any cause in causes { takes_back(cause, seen, time) }
-    }
-
-    for cause in ledger.withdrawals_of(loan, issued) { causes.push_unique(cause) }
+  for lent in ended {
+    // What had expired by the last step needs no withdrawal.
+    grant = lent.grant
+    if ledger.leases.expiry(grant.loan, grant.issued) <= doubts.since { continue }
+    for cause in ledger.withdrawals_of(grant.loan, grant.issued) { causes.push_unique(cause) }
   }
-
-  @lent.retain((loan, issued) => {
-    not has_expired(issued, ledger.leases.of(loan.origin), ledger.now)
-      and not causes.any(cause => cause.covers(loan, issued))
-  })
 
   causes
+}
+
+// Removes and returns the grants that are no longer valid. While the request lasts, only those that
+// extend one of `sources` can have been withdrawn, so it goes through whichever list is shorter.
+fn Wait.forget_invalid(edit self, ledger: Ledger, sources: [Loan]) -> List<Lent> {
+  var ended = List<Lent>()
+  if sources.size >= @lent.size or ledger.knows_end_of(:request(@hop.request)) {
+    @lent.retain((_, lent) => {
+      is_valid = ledger.flaw(lent.grant.loan, lent.grant.issued) is none
+      if not is_valid { ended.push(lent) }
+      is_valid
+    })
+
+    return ended
+  }
+
+  for source in sources {
+    grant = @lent.get(source)?.grant else continue
+    if ledger.flaw(grant.loan, grant.issued) is none { continue }
+    if @lent.swap_remove(source) is some(lent) { ended.push(lent) }
+  }
+
+  ended
 }
