@@ -1,136 +1,129 @@
-// The loans that one process holds. A request that ends unheard leaves its loans here until they
-// expire, so there may be very many, and no call visits them all.
-import ./index { Index }
-import ./loans { Basis, Grant, Loan, Priority, ProcessId, Time }
+// The loans that one process holds. Most are soon renewed or dropped, and it's quickest to search
+// those one by one. But a request that ends unheard leaves its loans here until they expire, and
+// they can pile up, so a loan that goes unrenewed is moved to a shelf, which is indexed.
+import ./loans { Loan, Priority, ProcessId, Time, Withdrawal }
+import ./shelf { HeldLoan, Holding, Shelf }
 
-// Loans are numbered as they arrive, and a renewal keeps the number. Ties go to the lowest.
-pub data Holding { issued: Time, expires: Time, number: Int }
-
-// An origin, at one of its priorities.
-pub data Lender { origin: ProcessId, priority: Priority }
+// Indexing a loan costs about as much as searching it in this many steps.
+const steps_between_shelvings = 100
 
 pub type Holdings {
-  pub readonly loans: Map<Loan, Holding> = Map(),
-  by_number: Map<Int, Loan> = Map(),
-  next_number: Int = 0,
-
-  // Each key ends with a loan's number. A part that's negated puts the highest first.
-  by_expiry: Index<(Int, Int)> = Index(),           // expires
-  by_strength: Index<(Int, Int, Int)> = Index(),    // -priority, -expires
-  by_issue: Index<(Int, Int, Int, Int)> = Index(),  // priority, origin, -issued
-  by_origin: Index<(Int, Int, Int)> = Index(),      // origin, priority
-  by_request: Index<(Int, Int)> = Index(),          // each request on its path
+  recent: Map<Loan, Holding> = Map(),
+  shelf: Shelf = Shelf(),
+  next_number: Size = 0,
+  last_shelved: Time = 0,
+  steps_since: Int = 0,
 }
 
 pub fn Holdings.new() -> Holdings { Holdings {} }
 
-pub fn Holdings.issued(self, loan: Loan) -> Time? { @loans.get(loan)?.issued }
+pub fn Holdings.get(self, loan: Loan) -> Holding? { @recent.get(loan) else @shelf.loans.get(loan) }
+
+pub fn Holdings.issued(self, loan: Loan) -> Time? { @get(loan)?.issued }
 
 // Adds a loan, or renews it.
-pub fn Holdings.put(edit self, grant: Grant, expires: Time) {
-  loan = grant.loan
-  var number = @next_number
-  if edit @loans.get(loan) is some(held) {
-    number = held.number
-    @by_expiry.remove((held.expires, number))
-    @by_strength.remove((-loan.priority, -held.expires, number))
-    @by_issue.remove((loan.priority, loan.origin.number, -held.issued, number))
-    held = Holding { issued: grant.issued, expires, number }
-  } else {
-    @next_number += 1
-    @loans[loan] = Holding { issued: grant.issued, expires, number }
-    @by_number[number] = loan
-    @by_origin.add((loan.origin.number, loan.priority, number))
-    for hop in loan.path { @by_request.add((hop.request.number, number)) }
+pub fn Holdings.put(edit self, loan: Loan, issued: Time, expires: Time) {
+  if edit @recent.get(loan) is some(held) {
+    held = Holding { ..held, issued, expires }
+    return
   }
 
-  @by_expiry.add((expires, number))
-  @by_strength.add((-loan.priority, -expires, number))
-  @by_issue.add((loan.priority, loan.origin.number, -grant.issued, number))
+  number = @shelf.loans.get(loan)?.number else @next_number
+  @next_number += 1
+  @shelf.remove(loan)
+  @recent[loan] = Holding { issued, expires, number }
 }
 
-pub fn Holdings.remove(edit self, loan: Loan) {
-  held = @loans.swap_remove(loan) else return
-  number = held.number
-  @by_number.swap_remove(number)
-  @by_expiry.remove((held.expires, number))
-  @by_strength.remove((-loan.priority, -held.expires, number))
-  @by_issue.remove((loan.priority, loan.origin.number, -held.issued, number))
-  @by_origin.remove((loan.origin.number, loan.priority, number))
-  for hop in loan.path { @by_request.remove((hop.request.number, number)) }
+// Drops the loans that a withdrawal covers, and returns all that rested on its basis.
+pub fn Holdings.withdraw(edit self, withdrawal: Withdrawal) -> List<Loan> {
+  var resting = @shelf.resting_on(withdrawal.basis)
+  for loan in resting {
+    if @shelf.loans[loan].issued < withdrawal.at { @shelf.remove(loan) }
+  }
+
+  for loan, _ in @recent {
+    if loan.rests_on(withdrawal.basis) { resting.push(loan) }
+  }
+
+  if not resting.is_empty() {
+    @recent.retain((loan, held) => not withdrawal.covers(loan, held.issued))
+  }
+
+  resting
 }
 
-fn Holdings.numbered(self, number: Int) -> read Loan {
-  @by_number.get(number) else panic("an index has only loans that are held")
+// Begins a step. Drops the loans that have expired, and returns them.
+pub fn Holdings.advance(edit self, now: Time) -> List<Loan> {
+  var expired = List<Loan>()
+  for loan, held in @recent {
+    if held.expires <= now { expired.push(loan) }
+  }
+
+  if not expired.is_empty() { @recent.retain((_, held) => now < held.expires) }
+  while @shelf.next_to_expire() is some(next) and next.holding.expires <= now {
+    loan = copy next.loan
+    @shelf.remove(loan)
+    expired.push(loan)
+  }
+
+  @steps_since += 1
+  if @steps_since == steps_between_shelvings { @shelve(now) }
+  expired
 }
 
-pub fn Holdings.next_expiry(self) -> Time? { (try @by_expiry.first()).0 }
+// Moves the loans that haven't been issued since it last did this.
+fn Holdings.shelve(edit self, now: Time) {
+  since = @last_shelved
+  for loan, held in @recent {
+    if held.issued < since { @shelf.add(loan, held) }
+  }
 
-// One of the loans that have expired by this time.
-pub fn Holdings.expired(self, now: Time) -> Loan? {
-  (expires, number) = try @by_expiry.first()
-  if expires <= now { @numbered(number) } else { none }
+  @recent.retain((_, held) => held.issued >= since)
+  @last_shelved = now
+  @steps_since = 0
 }
 
-pub fn Holdings.highest_priority(self) -> Priority? { -(try @by_strength.first()).0 }
+pub fn Holdings.next_expiry(self) -> Time? {
+  var earliest = @shelf.next_to_expire()?.holding.expires
+  for _, held in @recent { earliest = min(earliest else held.expires, held.expires) }
+  earliest
+}
 
 // Of the loans with the highest priority, the last to expire.
-pub fn Holdings.strongest(self) -> Grant? {
-  loan = @numbered((try @by_strength.first()).2)
-  Grant { loan, issued: @loans[loan].issued }
+pub fn Holdings.strongest(self) -> HeldLoan? {
+  var best = @shelf.strongest()
+  for loan, holding in @recent {
+    next = HeldLoan { loan, holding }
+    if not (best is some(other) and strength(other) > strength(next)) { best = next }
+  }
+
+  best
 }
 
-pub fn Holdings.resting_on(self, basis: Basis) -> List<Loan> {
-  var found = List<Loan>()
-  match basis {
-    :priority_of(origin) => {
-      var from = (Int(origin.number), 0, 0)
-      while @by_origin.first_from(from) is some(key) and key.0 == origin.number {
-        found.push(@numbered(key.2))
-        from = (key.0, key.1, key.2 + 1)
-      }
-    }
-    :request(request) => {
-      var from = (Int(request.number), 0)
-      while @by_request.first_from(from) is some(key) and key.0 == request.number {
-        found.push(@numbered(key.1))
-        from = (key.0, key.1 + 1)
-      }
-    }
+fn strength(held: HeldLoan) -> (Int, Int, Int) {
+  (held.loan.priority, held.holding.expires, -held.holding.number)
+}
+
+pub fn Holdings.origins_above(self, level: Priority) -> Set<ProcessId> {
+  var found = @shelf.origins_above(level)
+  for loan, _ in @recent {
+    if loan.priority > level { found.add(loan.origin) }
   }
 
   found
 }
 
-pub fn Holdings.priorities_of(self, origin: ProcessId) -> List<Priority> {
-  var found = List<Priority>(), least = 0
-  while @by_origin.first_from((origin.number, least, 0)) is some(key) and key.0 == origin.number {
-    found.push(key.1)
-    least = key.1 + 1
+// Some of these origins' loans, in the order that they arrived. For each priority above `level`
+// that an origin has lent, they include the first to arrive and the latest issued.
+pub fn Holdings.leaders(self, origins: Set<ProcessId>, level: Priority) -> List<HeldLoan> {
+  from self
+
+  var found = List<HeldLoan>()
+  for origin in origins { found.append(@shelf.leaders(origin, level)) }
+  for loan, holding in @recent {
+    if loan.priority > level and origins.has(loan.origin) { found.push(HeldLoan { loan, holding }) }
   }
 
+  found.sort_by(each => each.holding.number)
   found
-}
-
-pub fn Holdings.lenders_above(self, level: Priority) -> List<Lender> {
-  var found = List<Lender>(), from = (level + 1, 0)
-  while @by_issue.first_from((from.0, from.1, Int.min_value(), 0)) is some(key) {
-    found.push(Lender { origin: ProcessId { number: key.1 }, priority: key.0 })
-    from = (key.0, key.1 + 1)
-  }
-
-  found
-}
-
-// The lender's latest issued loan.
-pub fn Holdings.latest(self, lender: Lender) -> Grant? {
-  key = try @by_issue.first_from((lender.priority, lender.origin.number, Int.min_value(), 0))
-  if key.0 != lender.priority or key.1 != lender.origin.number { return none }
-  Grant { loan: @numbered(key.3), issued: -key.2 }
-}
-
-// The number of the lender's first loan to arrive.
-pub fn Holdings.first_number(self, lender: Lender) -> Int? {
-  key = try @by_origin.first_from((lender.origin.number, lender.priority, 0))
-  if key.0 == lender.origin.number and key.1 == lender.priority { key.2 } else { none }
 }

@@ -1,11 +1,15 @@
-import ./loans { Hop, RequestId }
+import ./loans { Basis, Grant, Hop, RequestId }
 
 // So few values that loans often repeat and tie.
 type Few = Int where 0 <= it <= 2
 
 data Sketch { origin: Few, priority: Few, requests: (Few, Few) }
 
-type Change = put(Sketch, Few) | remove(Sketch)
+type Change =
+  | put(List<(Sketch, Few)>)
+  | withdraw(is_request: Bool, number: Few, at: Few)
+  | advance(Few)
+  | shelve(Few)
 
 fn Sketch.loan(self) -> Loan {
   origin = ProcessId { number: @origin }
@@ -18,31 +22,22 @@ fn expiry(grant: Grant) -> Time { grant.issued + grant.loan.origin.number + 1 }
 
 // `plain` has the same loans, in the order that they arrived.
 fn expect_same_answers(held: Holdings, plain: [Grant]) {
-  all = plain.map(grant => grant.loan)
-  expect Set.of(held.loans.keys()) == Set.of(all)
+  expect held.recent.size + held.shelf.loans.size == plain.size
+  for grant in plain { expect held.issued(grant.loan) == grant.issued }
   expect held.next_expiry() == plain.map(expiry).min()
-  expect held.expired(2) == plain.filter(grant => expiry(grant) <= 2).min_by(expiry)?.loan
-  expect held.highest_priority() == all.map(loan => loan.priority).max()
-  expect held.strongest() == plain.max_by(grant => (grant.loan.priority, expiry(grant)))
+  expect held.strongest()?.loan == plain.max_by(grant => (grant.loan.priority, expiry(grant)))?.loan
   for number in 0..3 {
+    above = plain.filter(grant => grant.loan.priority > number)
+    expect held.origins_above(number) == Set.of(above.map(grant => grant.loan.origin))
+
     origin = ProcessId { number }
-    for basis in [Basis.priority_of(origin), Basis.request(RequestId { number })] {
-      expect Set.of(held.resting_on(basis)) == Set.of(all.filter(loan => loan.rests_on(basis)))
-    }
-
-    lenders =
-      Set.of(all.map(loan => Lender { origin: loan.origin, priority: loan.priority })).keys()
-    expect held.priorities_of(origin)
-      == lenders.filter(each => each.origin == origin).map(each => each.priority).sorted()
-    above = lenders.filter(each => each.priority > number)
-    expect held.lenders_above(number)
-      == above.sorted_by(each => (each.priority, each.origin.number))
-
-    for priority in 0..3 {
-      lent = plain.filter(grant => grant.loan.origin == origin and grant.loan.priority == priority)
-      expect held.latest(Lender { origin, priority }) == lent.max_by(grant => grant.issued)
-      expect held.first_number(Lender { origin, priority })
-        == lent.first().map(grant => held.loans[grant.loan].number)
+    leaders = held.leaders(Set.of([origin]), 0)
+      .map(each => Grant { loan: each.loan, issued: each.holding.issued })
+    for priority in 1..3 {
+      all = plain.filter(grant => grant.loan.origin == origin and grant.loan.priority == priority)
+      led = leaders.filter(grant => grant.loan.priority == priority)
+      expect led.first() == all.first()
+      expect led.max_by(grant => grant.issued) == all.max_by(grant => grant.issued)
     }
   }
 }
@@ -51,19 +46,32 @@ test "each answer is the one that a search of every loan gives" (changes: List<C
   var held = Holdings(), plain = List<Grant>()
   for change in changes {
     match change {
-      :put(sketch, issued) => {
+      :put(arrivals) => for (sketch, issued) in arrivals {
         grant = Grant { loan: sketch.loan(), issued }
-        held.put(grant, expiry(grant))
+        held.put(grant.loan, issued, expiry(grant))
         if edit plain.first_where(each => each.loan == grant.loan) is some(renewed) {
           renewed.issued = issued
         } else {
           plain.push(grant)
         }
       }
-      :remove(sketch) => {
-        held.remove(sketch.loan())
-        plain.retain(grant => grant.loan != sketch.loan())
+      :withdraw(is_request, number, at) => {
+        basis: Basis = if is_request {
+          :request(RequestId { number })
+        } else {
+          :priority_of(ProcessId { number })
+        }
+
+        resting = plain.map(grant => grant.loan).filter(loan => loan.rests_on(basis))
+        expect Set.of(held.withdraw(Withdrawal { basis, at })) == Set.of(resting)
+        plain.retain(grant => grant.issued >= at or not resting.has(grant.loan))
       }
+      :advance(now) => {
+        expired = plain.filter(grant => expiry(grant) <= now).map(grant => grant.loan)
+        expect Set.of(held.advance(now)) == Set.of(expired)
+        plain.retain(grant => not expired.has(grant.loan))
+      }
+      :shelve(now) => held.shelve(now)
     }
 
     expect_same_answers(held, plain)

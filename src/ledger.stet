@@ -38,10 +38,12 @@ pub type Ledger {
   claim @started <= @now
 
   // It holds only valid grants that it has received.
-  claim every loan, held in @held.loans {
-    @received.has(Grant { loan, issued: held.issued })
-      and @is_valid(loan, held.issued)
-      and held.expires == held.issued + @leases.of(loan.origin)
+  claim every loan: Loan {
+    if @held.get(loan) is some(held) {
+      @received.has(Grant { loan, issued: held.issued })
+        and @is_valid(loan, held.issued)
+        and held.expires == held.issued + @leases.of(loan.origin)
+    }
   }
 
   // It holds every valid grant that it has received, or a later renewal of the same loan.
@@ -99,7 +101,7 @@ pub fn Ledger.priority(self, own: Priority) -> Priority {
     @is_valid(grant.loan, grant.issued) and result == grant.loan.priority
   }
 
-  max(own, @held.highest_priority() else own)
+  max(own, @held.strongest()?.loan.priority else own)
 }
 
 // Returns none if the grant is valid. Of several withdrawals, it names the earliest.
@@ -167,7 +169,7 @@ pub fn Ledger.receive(edit self, grant: Grant) -> Flaw? {
   flaw = @flaw(grant.loan, grant.issued)
   is_stale = @held.issued(grant.loan) is some(issued) and issued >= grant.issued
   if flaw is none and not is_stale {
-    @held.put(grant, @leases.expiry(grant.loan, grant.issued))
+    @held.put(grant.loan, grant.issued, @leases.expiry(grant.loan, grant.issued))
     @changes.origins.add(grant.loan.origin)
   }
 
@@ -187,11 +189,7 @@ pub fn Ledger.withdraw(edit self, withdrawal: Withdrawal) {
 
   is_known = @withdrawn.get(withdrawal.basis) is some(at) and at >= withdrawal.at
   if not is_known {
-    for loan in take @held.resting_on(withdrawal.basis) {
-      if @held.issued(loan) is some(issued) and issued < withdrawal.at { @held.remove(loan) }
-      @changes.doubt(loan)
-    }
-
+    for loan in take @held.withdraw(withdrawal) { @changes.doubt(loan) }
     @withdrawn[withdrawal.basis] = withdrawal.at
   }
 
@@ -209,10 +207,7 @@ pub fn Ledger.advance(edit self, now: Time) {
     last_swept: @last_swept,
   })
 
-  while @held.expired(now) is some(loan) {
-    @held.remove(loan)
-    @changes.doubt(loan)
-  }
+  for loan in take @held.advance(now) { @changes.doubt(loan) }
 
   // Any origin's loan may have gone through a request, so withdrawals are kept for the longest
   // lease. Once a lease is often enough to forget, and keeps a step from visiting every withdrawal.

@@ -156,12 +156,15 @@ spec fn Process.is_waiting(self, hop: Hop) -> Bool {
 // Says that the latest loan of each origin that's above its own priority has gone through this
 // request, unless that leads back to a process that the loan has been to.
 spec fn Process.has_passed_all_on(self, hop: Hop) -> Bool {
-  every loan, held in @ledger.held.loans {
-    loan.priority <= @own_priority or any latest, renewed in @ledger.held.loans {
-      latest.origin == loan.origin
-        and latest.priority > @own_priority
-        and renewed.issued >= held.issued
-        and has_lent(@sent, latest, hop, renewed.issued)
+  every loan: Loan {
+    if @ledger.held.issued(loan) is some(issued) and loan.priority > @own_priority {
+      any latest: Loan {
+        @ledger.held.issued(latest) is some(renewed)
+          and latest.origin == loan.origin
+          and latest.priority > @own_priority
+          and renewed >= issued
+          and has_lent(@sent, latest, hop, renewed)
+      }
     }
   }
 }
@@ -260,19 +263,25 @@ pub fn Process.step(edit self, now: Time, inputs: [Input]) -> Output {
 // Says that no loan expires, and no renewal falls due, before this time. A process that has only
 // just started needs its first step at once.
 pub spec fn Process.can_sleep_until(self, time: Int) -> Bool {
-  every loan, held in @ledger.held.loans { time <= held.issued + @ledger.leases.of(loan.origin) }
+  every loan: Loan {
+    if @ledger.held.issued(loan) is some(issued) { time <= issued + @ledger.leases.of(loan.origin) }
+  }
     and every wait in @waits { time <= wait.renew_at }
     and (@last_step is not none or time <= @ledger.started)
 }
 
 pub spec fn Process.is_idle(self) -> Bool {
-  @ledger.held.loans.size == 0 and @waits.size == 0 and @last_step is not none
+  every loan: Loan { @ledger.held.get(loan) is none }
+    and @waits.size == 0
+    and @last_step is not none
 }
 
 // When it next needs a step, to renew a loan or to drop one, if nothing else happens first.
 pub fn Process.next_deadline(self) -> Time? {
-  claim every loan, held in @ledger.held.loans {
-    result is some(time) and time <= held.issued + @ledger.leases.of(loan.origin)
+  claim every loan: Loan {
+    if @ledger.held.issued(loan) is some(issued) {
+      result is some(time) and time <= issued + @ledger.leases.of(loan.origin)
+    }
   }
 
   claim every wait in @waits { result is some(time) and time <= wait.renew_at }
@@ -365,11 +374,13 @@ fn Process.lend(edit self, since: Time) -> List<Message> {
   if @waits.is_empty() { return [] }
 
   own = Grant { loan: Loan { origin: @id, priority: @own_priority, path: [] }, issued: @ledger.now }
-  news = @backlog.update(@ledger.held, changes.origins, @own_priority)
+  var floor = @own_priority
+  for wait in @waits { floor = min(floor, wait.floor else floor) }
+  news = @backlog.update(@ledger.held, changes.origins, @own_priority, floor)
   everything: List<Grant> = if @waits.all(wait => wait.has_caught_up(@own_priority)) {
     []
   } else {
-    backlog.all_above(@ledger.held, @own_priority)
+    @backlog.pick(@ledger.held, @ledger.held.origins_above(@own_priority), @own_priority, floor)
   }
 
   @own_loans.push_unique(own.loan)

@@ -70,10 +70,11 @@ pub spec fn describes(state: State, process: Process) -> Bool {
 spec fn has_true_ending(boost: Boost, process: Process) -> Bool {
   match boost.ending {
     :lapsed(flaw) => process.ledger.has_flaw(boost.loan, boost.issued, flaw)
-      and not process.ledger.held.loans.has(boost.loan)
-    :outranked => process.ledger.held.loans.has(boost.loan)
-      and (process.own_priority >= boost.loan.priority
-        or any other, _ in process.ledger.held.loans { other.priority > boost.loan.priority })
+      and process.ledger.held.get(boost.loan) is none
+    :outranked => process.ledger.held.get(boost.loan) is not none
+      and (process.own_priority >= boost.loan.priority or any other: Loan {
+        process.ledger.held.get(other) is not none and other.priority > boost.loan.priority
+      })
     :still_held | :crashed => false
   }
 }
@@ -157,7 +158,7 @@ pub fn Timeline.record_crash(edit self, now: Time) {
 
 // A loan that's renewed just as its last grant lapses hasn't lapsed.
 fn ending(ledger: Ledger, boost: Boost) -> Ending {
-  if ledger.held.loans.has(boost.loan) { return :outranked }
+  if ledger.held.get(boost.loan) is not none { return :outranked }
   :lapsed(ledger.flaw(boost.loan, boost.issued) else panic("a valid loan is held"))
 }
 
@@ -167,9 +168,11 @@ fn explain(process: Process) -> State {
   claim result.priority() == process.priority()
   claim (result is :own(_)) == (process.priority() == process.own_priority)
   claim if result is :boosted(boost) { process.ledger.held.issued(boost.loan) == boost.issued }
-  claim every loan, held in process.ledger.held.loans {
+  claim every loan: Loan {
     leases = process.ledger.leases
-    if result is :boosted(boost) and loan.priority == boost.loan.priority {
+    if process.ledger.held.get(loan) is some(held)
+        and result is :boosted(boost)
+        and loan.priority == boost.loan.priority {
       held.issued + leases.of(loan.origin) <= boost.issued + leases.of(boost.loan.origin)
     }
   }
@@ -178,7 +181,7 @@ fn explain(process: Process) -> State {
   if priority == process.own_priority { return :own(priority) }
 
   strongest = process.ledger.held.strongest() else panic("a boost comes from a loan that's held")
-  :boosted(Boost { loan: strongest.loan, issued: strongest.issued })
+  :boosted(Boost { loan: strongest.loan, issued: strongest.holding.issued })
 }
 
 // A state that lasted less than a millisecond leaves no span.
