@@ -44,26 +44,21 @@ type Parser {
 }
 
 pub fn parse(text: Str) -> Script {
-  var parser = Parser {}
-  for index, line in split_lines(text) {
-    (code, _) = line.cut('#')
-    parser.read_line(code.words().list()) catch e {
-      fail ScriptError { line: index + 1, message: e.message }
+  var parser = Parser {}, number = 0
+
+  // A lone CR ends a line too, though `lines` splits only at LF and CR LF.
+  for lines in text.lines() {
+    for line in lines.split('\r') {
+      number += 1
+      (code, _) = line.cut('#')
+      parser.read_line(code.words().list()) catch e {
+        fail ScriptError { line: number, message: e.message }
+      }
     }
   }
 
   end = parser.end else (parser.latest_time() + 2 * parser.longest_lease())
   Script { ..parser.script, end }
-}
-
-// LF, CR LF and a lone CR each end one line.
-fn split_lines(text: Str) -> List<Str> {
-  var found = List<Str>()
-  for line in text.lines() {
-    for part in line.split('\r') { found.push(part) }
-  }
-
-  found
 }
 
 fn Parser.longest_lease(self) -> Period {
