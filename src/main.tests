@@ -733,3 +733,76 @@ test "a mistake's line number counts each kind of line end once" with scenarios 
     expect refusal.stderr.starts_with("urgency: line 5: ")
   })
 }
+
+test "a loan that arrives as its request is replied to is listed as refused" with scenarios {
+  input = """
+    process ui priority 9
+    process net priority 1
+    at 0 request page ui -> net
+    at 5 reply page
+    at 20 end
+    """
+  expected = """
+    Priorities from 0 to 20 ms (the highest in each 1 ms, × if down)
+
+      ui   ████████████████████
+      net  ▁▁▁▁▁▁▁▁▁▁▁▁▁▁▁▁▁▁▁▁
+
+    Timelines (ms, priority, reason)
+
+    ui
+      0..20  9  its own
+
+    net
+      0..20  1  its own
+
+    Late loans that were refused
+
+      5  net refused priority 9, issued at 0
+           path: ui -[page]-> net
+           why:  withdrawn, as request page ended at 5
+
+    Seed 1: 2 messages sent, 0 lost. 0 loans expired on the way.
+
+    """
+  with_tool(() => {
+    expect run_command("-", input: input) == CommandResult { stdout: expected }
+  })
+}
+
+test "so is one that arrives just ahead of its withdrawal" with scenarios {
+  input = """
+    process ui priority 9
+    process net priority 1
+    at 0 request page ui -> net
+    at 1 link ui -> net delay 4
+    at 1 cancel page
+    at 20 end
+    """
+  expected = """
+    Priorities from 0 to 20 ms (the highest in each 1 ms, × if down)
+
+      ui   ████████████████████
+      net  ▁▁▁▁▁▁▁▁▁▁▁▁▁▁▁▁▁▁▁▁
+
+    Timelines (ms, priority, reason)
+
+    ui
+      0..20  9  its own
+
+    net
+      0..20  1  its own
+
+    Late loans that were refused
+
+      5  net refused priority 9, issued at 0
+           path: ui -[page]-> net
+           why:  withdrawn, as request page ended at 1
+
+    Seed 1: 2 messages sent, 0 lost. 0 loans expired on the way.
+
+    """
+  with_tool(() => {
+    expect run_command("-", input: input) == CommandResult { stdout: expected }
+  })
+}
