@@ -20,6 +20,8 @@
    whichever seeds came before. A run without them does none of their work.
 8. The time that measuring takes grows with events and messages, and not with milliseconds.
 9. Giving every process the same timings gives the same report as setting them on the `lease` line.
+10. Every unexpired loan that a process receives is either valid in that millisecond or listed as
+    refused, whatever the order of what happened in it.
 
 ## Other rules
 - **One shared clock.** All the processes read one monotonic clock. A loan's expiry is a fixed time,

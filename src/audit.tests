@@ -420,7 +420,8 @@ test "rule 5: each boost's time of issue and its ending are true" (seed: Int) {
   expect_true_boosts(mixed(crowded_script(seed)))
 }
 
-// Goes through the messages that reached each process, in the order that they came.
+// Judges each loan that reached a process by all that the process knew at the end of that
+// millisecond.
 fn expect_true_refusals(script: Script) {
   outcome = simulation.run(script, keeps_log: true)
   facts = history(script)
@@ -428,15 +429,13 @@ fn expect_true_refusals(script: Script) {
   for number in 0..population {
     id = ProcessId { number }
     var listed = outcome.late_grants.filter(late => late.process == id).reversed()
-    var heard = List<Withdrawal>()
     inbound = outcome.log.filter(sent => sent.message.to == id)
     for sent in inbound.sorted_by(sent => sent.arrives else 0) {
       now = sent.arrives else continue
       started = facts.get(now)?.started else continue
       if facts[now].own[number] is none or started[number] == now { continue }
 
-      heard.extend(sent.message.withdrawals)
-      known = heard + withdrawals_known(script, outcome, id, now - 1)
+      known = withdrawals_known(script, outcome, id, now)
 
       // A withdrawal from before its restart may have been forgotten.
       remembered = known.filter(withdrawal => withdrawal.at > started[number])

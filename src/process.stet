@@ -214,6 +214,16 @@ pub fn Process.step(edit self, now: Time, inputs: [Input]) -> Output {
     @is_waiting(hop) == is_pending_after((old self).is_waiting(hop), hop, inputs)
   }
 
+  // Each grant that arrived is valid or is refused, and each refusal has a true reason.
+  claim every grant in inputs.flat_map(grants_in) {
+    @ledger.is_valid(grant.loan, grant.issued)
+      or any refusal in result.refusals { refusal.grant == grant }
+  }
+
+  claim every refusal in result.refusals {
+    @ledger.has_flaw(refusal.grant.loan, refusal.grant.issued, refusal.flaw)
+  }
+
   // Passing a loan on never makes it last longer or raises it, and never closes a circle.
   claim every message in result.messages { @can_back(message) and @may_send(message) }
 
