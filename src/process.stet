@@ -258,13 +258,18 @@ pub fn Process.step(edit self, now: Time, inputs: [Input]) -> Output {
   since = @ledger.now
   @last_step = now
   @ledger.advance(now)
-  var refusals = List<Refusal>()
   for index, input in inputs {
     invariant @own_priority == priority_after(old @own_priority, inputs[..index])
 
     invariant if inputs[..index].any(done => done is :priority_changed(_)) { @is_due_to_renew() }
 
-    refusals.append(@handle(input))
+    @handle(input)
+  }
+
+  // The grants come last, so that each is judged by every withdrawal of this millisecond.
+  var refusals = List<Refusal>()
+  for input in inputs {
+    if input is :message(message) { refusals.append(@receive(message.grants)) }
   }
 
   Output { messages: @lend(since), refusals }
@@ -304,9 +309,10 @@ pub fn Process.next_deadline(self) -> Time? {
   min(renewal else expiry, expiry)
 }
 
-fn Process.handle(edit self, input: Input) -> List<Refusal> {
+// Takes in all of an input but its grants.
+fn Process.handle(edit self, input: Input) {
   claim @has_same_id_and_clock(old self)
-  claim @ledger.received == old @ledger.received + grants_in(input)
+  claim @ledger.received == old @ledger.received
   claim @ledger.heard == old @ledger.heard + news_in(input, @id, old @own_priority, @ledger.now)
   claim @own_priority
     == if input is :priority_changed(priority) { priority } else { old @own_priority }
@@ -319,25 +325,20 @@ fn Process.handle(edit self, input: Input) -> List<Refusal> {
   claim if input is :priority_changed(_) or (old self).is_due_to_renew() { @is_due_to_renew() }
 
   match input {
-    :message(message) => return @receive(message)
+    :message(message) => for withdrawal in message.withdrawals { @ledger.withdraw(withdrawal) }
     :request_sent(hop) => @waits.push(Wait { hop, renew_at: @ledger.now })
     :request_ended(request) => @end_request(request)
     :priority_changed(priority) => @change_priority(priority)
   }
-
-  []
 }
 
-fn Process.receive(edit self, message: Message) -> List<Refusal> {
+fn Process.receive(edit self, grants: [Grant]) -> List<Refusal> {
   claim @has_same_id_and_clock(old self)
   claim identical(self, Process { ..old self, ledger: @ledger })
-  claim @ledger.received == old @ledger.received + message.grants
-  claim @ledger.heard == old @ledger.heard + message.withdrawals
-
-  for withdrawal in message.withdrawals { @ledger.withdraw(withdrawal) }
+  claim @ledger.received == old @ledger.received + grants and @ledger.heard == old @ledger.heard
 
   var refusals = List<Refusal>()
-  for grant in message.grants {
+  for grant in grants {
     if @ledger.receive(grant) is some(flaw) { refusals.push(Refusal { grant, flaw }) }
   }
 
