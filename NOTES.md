@@ -10,6 +10,8 @@
 2. No loan outlives its origin's last renewal by more than that origin's lease, whoever holds it, and
    even in a circle of waiters.
 3. A late renewal never revives a withdrawn loan, whichever way it comes, and even after a restart.
+   Once a process has had a loan that its origin issued after a restart or a fall in priority, no loan
+   from before that ever boosts it, by any path.
 4. Urgency gets through: once messages have had time to arrive, a process runs at least as high as
    everyone who is waiting on it, directly or through other running processes.
 5. Every boost is explained, and truly: the origin that it names had that priority, and each

@@ -275,12 +275,17 @@ test "rules 2 and 5: each boost names an origin and a chain that were real withi
   expect_real_chains(mixed(stormy_script(seed)))
 }
 
-// All that really ended: each request, and each priority that a switch lowered.
+// All that really ended: each request, and each priority that a switch lowered or a restart
+// replaced.
 fn true_withdrawals(script: Script) -> List<Withdrawal> {
   var found = List<Withdrawal>(), visible: ProcessId? = none
   for event in script.events {
     if event.action is :reply(id) | :cancel(id) {
       found.push(Withdrawal { basis: :request(id), at: event.at })
+    }
+
+    if event.action is :restart(id) {
+      found.push(Withdrawal { basis: :priority_of(id), at: event.at })
     }
 
     if event.action is :switch(shown) and visible != shown {
@@ -311,34 +316,31 @@ test "a withdrawal is only ever sent for something that ended at that time" (see
   }
 }
 
-// This goes by the script and the loans that arrived, whatever became of the withdrawals. An origin
-// that has crashed since can't know that it lowered its priority.
+// This goes by the script and the loans that arrived, whatever became of the withdrawals.
 fn expect_no_outdated_boosts(script: Script) {
   outcome = simulation.run(script, keeps_log: true)
   real = true_withdrawals(script)
-  facts = history(script)
   for now in 0..script.end {
     for number in 0..population {
       :boosted(boost) = state_at(outcome, number, now) else continue
       origin = boost.loan.origin
       for newer in grants_arrived(outcome, ProcessId { number }, now) {
         if newer.loan.origin != origin or newer.issued <= boost.issued { continue }
-        started = facts[newer.issued].started[origin.number]
         expect not real.any(fall => {
-          fall.basis == :priority_of(origin)
-            and max(boost.issued, started) < fall.at <= newer.issued
+          fall.basis == :priority_of(origin) and boost.issued < fall.at <= newer.issued
         })
       }
     }
   }
 }
 
-test "rule 3: no loan outlasts newer word from an origin that has lowered its priority since" (
+test "rule 3: no loan outlasts newer word from an origin that has since fallen or restarted" (
   seed: Int,
 ) {
   expect_no_outdated_boosts(stormy_script(seed))
   expect_no_outdated_boosts(crowded_script(seed))
   expect_no_outdated_boosts(mixed(stormy_script(seed)))
+  expect_no_outdated_boosts(mixed(tangled_script(seed)))
 }
 
 // `to` is the first millisecond after the boost.
