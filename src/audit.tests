@@ -285,7 +285,7 @@ fn true_withdrawals(script: Script) -> List<Withdrawal> {
     }
 
     if event.action is :restart(id) {
-      found.push(Withdrawal { basis: :priority_of(id), at: event.at })
+      found.push(Withdrawal { basis: :priority_of(id), at: event.at, is_restart: true })
     }
 
     if event.action is :switch(shown) and visible != shown {
@@ -341,6 +341,26 @@ test "rule 3: no loan outlasts newer word from an origin that has since fallen o
   expect_no_outdated_boosts(crowded_script(seed))
   expect_no_outdated_boosts(mixed(stormy_script(seed)))
   expect_no_outdated_boosts(mixed(tangled_script(seed)))
+}
+
+test "for a lease after a restart, each of the origin's loans carries one withdrawal that covers it" (
+  seed: Int,
+) {
+  for script in [mixed(stormy_script(seed)), mixed(tangled_script(seed))] {
+    restarts = true_withdrawals(script).filter(each => each.is_restart)
+    for sent in simulation.run(script, keeps_log: true).log {
+      for grant in sent.message.grants {
+        basis = loans.Basis.priority_of(grant.loan.origin)
+        carried = sent.message.withdrawals.filter(each => each.basis == basis)
+        expect carried.size <= 1
+        for restart in restarts {
+          if restart.basis != basis or grant.issued < restart.at { continue }
+          if sent.sent >= plain_expiry(script, grant.loan, restart.at) { continue }
+          expect carried is [latest] and latest.at >= restart.at
+        }
+      }
+    }
+  }
 }
 
 // `to` is the first millisecond after the boost.

@@ -27,8 +27,8 @@ pub type Ledger {
   // What has happened to them since the process last asked.
   pub readonly changes: Changes = Changes {},
 
-  // When each basis was last withdrawn, if that may still cover a grant that hasn't expired.
-  withdrawn: Map<Basis, Time> = Map(),
+  // Each basis's latest withdrawal, if that may still cover a grant that hasn't expired.
+  withdrawn: Map<Basis, Withdrawal> = Map(),
   last_swept: Time = 0,
 
   // All that the process has ever been told. The claims judge the ledger by these.
@@ -54,9 +54,9 @@ pub type Ledger {
   }
 
   // It makes up no withdrawal, and forgets one only when all that it covers has expired.
-  claim every basis, at in @withdrawn { @heard.has(Withdrawal { basis, at }) }
+  claim every basis, latest in @withdrawn { latest.basis == basis and @heard.has(latest) }
   claim every withdrawal in @heard {
-    (@withdrawn.get(withdrawal.basis) is some(at) and at >= withdrawal.at)
+    (@withdrawn.get(withdrawal.basis) is some(latest) and latest.at >= withdrawal.at)
       or withdrawal.at + @leases.longest <= @now
   }
 
@@ -141,7 +141,7 @@ pub fn Ledger.withdrawals_of(self, loan: Loan, issued: Time) -> List<Withdrawal>
   found
 }
 
-// The origin's latest fall in priority, unless all that it covers has expired.
+// The origin's latest fall in priority or restart, unless all that it covers has expired.
 pub fn Ledger.recent_fall(self, origin: ProcessId) -> Withdrawal? {
   claim if result is some(fall) { @heard.has(fall) and fall.basis == :priority_of(origin) }
   claim every fall in @heard {
@@ -156,8 +156,8 @@ pub fn Ledger.recent_fall(self, origin: ProcessId) -> Withdrawal? {
 pub fn Ledger.knows_end_of(self, basis: Basis) -> Bool { @withdrawn.has(basis) }
 
 fn Ledger.withdrawal_after(self, time: Int, basis: Basis) -> Withdrawal? {
-  at = try @withdrawn.get(basis)
-  if time < at { Withdrawal { basis, at } } else { none }
+  latest = try @withdrawn.get(basis)
+  if time < latest.at { latest } else { none }
 }
 
 // Takes a grant that has arrived, or returns why it's refused.
@@ -187,10 +187,10 @@ pub fn Ledger.withdraw(edit self, withdrawal: Withdrawal) {
     heard: @heard,
   })
 
-  is_known = @withdrawn.get(withdrawal.basis) is some(at) and at >= withdrawal.at
+  is_known = @withdrawn.get(withdrawal.basis) is some(latest) and latest.at >= withdrawal.at
   if not is_known {
     for loan in take @held.withdraw(withdrawal) { @changes.doubt(loan) }
-    @withdrawn[withdrawal.basis] = withdrawal.at
+    @withdrawn[withdrawal.basis] = withdrawal
   }
 
   @heard = proof_only(@heard + [withdrawal])
@@ -213,7 +213,7 @@ pub fn Ledger.advance(edit self, now: Time) {
   // lease. Once a lease is often enough to forget, and keeps a step from visiting every withdrawal.
   lease = @leases.longest
   if has_expired(@last_swept, lease, now) {
-    @withdrawn.retain((_, at) => not has_expired(at, lease, now))
+    @withdrawn.retain((_, latest) => not has_expired(latest.at, lease, now))
     @last_swept = now
   }
 

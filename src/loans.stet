@@ -29,7 +29,13 @@ pub type Basis = priority_of(ProcessId) | request(RequestId)
 // Says that a basis ended at a time, and so takes back all that was issued on it before then. It
 // names the cause and not the loans, so that it also stops renewals that are still on their way,
 // by any path.
-pub data Withdrawal { basis: Basis, at: Time }
+pub data Withdrawal {
+  basis: Basis,
+  at: Time,
+
+  // A restart ends an origin's priority just as a fall does, so the later one stands for both.
+  is_restart: Bool = false,
+}
 
 pub fn Loan.rests_on(self, basis: Basis) -> Bool {
   match basis {

@@ -16,6 +16,7 @@ pub type Input =
   | request_sent(Hop)
   | request_ended(RequestId)
   | priority_changed(Priority)
+  | restarted
 
 pub data Refusal { grant: Grant, flaw: Flaw }
 pub data Output { messages: List<Message>, refusals: List<Refusal> }
@@ -131,6 +132,7 @@ spec fn news_in(input: Input, id: ProcessId, own: Priority, now: Time) -> [Withd
     :priority_changed(priority) if priority < own => [
       Withdrawal { basis: :priority_of(id), at: now },
     ]
+    :restarted => [Withdrawal { basis: :priority_of(id), at: now, is_restart: true }]
     :request_sent(_) | :priority_changed(_) => []
   }
 }
@@ -177,7 +179,8 @@ spec fn Process.may_send(self, message: Message) -> Bool {
 }
 
 // Says that whoever gets a loan in this message also learns of each fall in its origin's priority
-// that the sender has heard of, or of a later one, unless all that it covers has expired.
+// that the sender has heard of, or of a later one, unless all that it covers has expired. A restart
+// counts as a fall.
 spec fn tells_of_falls(message: Message, ledger: Ledger) -> Bool {
   every grant in message.grants {
     every fall in ledger.heard {
@@ -252,7 +255,7 @@ pub fn Process.step(edit self, now: Time, inputs: [Input]) -> Output {
     }
   }
 
-  // No loan gets ahead of the news that its origin lowered its priority.
+  // No loan gets ahead of the news that its origin lowered its priority or restarted.
   claim every message in result.messages { tells_of_falls(message, @ledger) }
 
   since = @ledger.now
@@ -329,6 +332,9 @@ fn Process.handle(edit self, input: Input) {
     :request_sent(hop) => @waits.push(Wait { hop, renew_at: @ledger.now })
     :request_ended(request) => @end_request(request)
     :priority_changed(priority) => @change_priority(priority)
+    :restarted => {
+      @ledger.withdraw(Withdrawal { basis: :priority_of(@id), at: @ledger.now, is_restart: true })
+    }
   }
 }
 

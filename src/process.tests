@@ -113,3 +113,12 @@ test "a loan that was too low to pass on goes as soon as the process's own prior
   sent = process.step(20, [:priority_changed(1)]).messages
   expect sent[0].grants[1..] == [from_tab(5, [hop(1, net), hop(2, disk)])]
 }
+
+test "a restart sends nothing, and goes with the process's loans until a fall takes its place" {
+  var process = started(tab, 9)
+  expect process.step(0, [:restarted]).messages.is_empty()
+  expect process.step(5, [:request_sent(hop(1, net))]).messages[0].withdrawals
+    == [Withdrawal { basis: :priority_of(tab), at: 0, is_restart: true }]
+  expect process.step(30, [:priority_changed(2)]).messages[0].withdrawals
+    == [Withdrawal { basis: :priority_of(tab), at: 30 }]
+}

@@ -254,7 +254,10 @@ fn Simulation.perform(edit self, action: Action) {
       @processes[id.number] = none
       @outcome.timelines[id.number].record_crash(@now)
     }
-    :restart(id) => @start(id)
+    :restart(id) => {
+      @start(id)
+      @tell(id, :restarted)
+    }
     :link(link, conditions) => @network.set_conditions(link, conditions)
   }
 }

@@ -171,8 +171,9 @@ fn Wait.update(
   with_falls(Message { to: @hop.to, withdrawals, grants }, ledger)
 }
 
-// The first word of a fall in priority may be lost or slow, so the origin's later loans repeat it.
-// Otherwise a late renewal of the old priority could be taken after one of the new.
+// The first word of a fall in priority may be lost or slow, and a restart sends none, so the
+// origin's later loans carry the latest of them. Otherwise a late renewal of the old priority could
+// be taken after one of the new.
 fn with_falls(take message: Message, ledger: Ledger) -> Message {
   claim tells_of_falls(result, ledger)
   claim result.to == (old message).to and result.grants == (old message).grants
