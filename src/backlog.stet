@@ -14,16 +14,18 @@ pub fn Backlog.new() -> Backlog { Backlog {} }
 pub fn Backlog.update(
   edit self,
   held: Holdings,
-  take origins: Set<ProcessId>,
+  origins: Set<ProcessId>,
   own: Priority,
   floor: Priority,
 ) -> List<Grant> {
+  var due = Set<ProcessId>()
   while @lenders.first() is some(key) and -key.0 > own {
     @lenders.remove(key)
-    origins.add(ProcessId { number: key.1 })
+    due.add(ProcessId { number: key.1 })
   }
 
-  @pick(held, origins, own, floor)
+  if due.is_empty() { return @pick(held, origins, own, floor) }
+  @pick(held, due.union(origins), own, floor)
 }
 
 // The latest loan above `own` of each of these origins. Any that's above `floor`, and that this

@@ -37,19 +37,19 @@ pub fn Holdings.put(edit self, loan: Loan, issued: Time, expires: Time) {
 // Drops the loans that a withdrawal covers, and returns all that rested on its basis.
 pub fn Holdings.withdraw(edit self, withdrawal: Withdrawal) -> List<Loan> {
   var resting = @shelf.resting_on(withdrawal.basis)
-  for loan in resting {
-    if @shelf.loans[loan].issued < withdrawal.at { @shelf.remove(loan) }
-  }
-
   for loan, _ in @recent {
     if loan.rests_on(withdrawal.basis) { resting.push(loan) }
   }
 
-  if not resting.is_empty() {
-    @recent.retain((loan, held) => not withdrawal.covers(loan, held.issued))
+  for loan in resting {
+    if @issued(loan) is some(issued) and issued < withdrawal.at { @remove(loan) }
   }
 
   resting
+}
+
+fn Holdings.remove(edit self, loan: Loan) {
+  if @recent.swap_remove(loan) is none { @shelf.remove(loan) }
 }
 
 // Begins a step. Drops the loans that have expired, and returns them.

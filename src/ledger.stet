@@ -24,7 +24,7 @@ pub type Ledger {
   // Each valid loan, and the latest time that it's known to have been issued.
   pub readonly held: Holdings = Holdings(),
 
-  // What has happened to them since the process last asked.
+  // What has happened to them since the process last acted.
   pub readonly changes: Changes = Changes {},
 
   // Each basis's latest withdrawal, if that may still cover a grant that hasn't expired.
@@ -220,11 +220,11 @@ pub fn Ledger.advance(edit self, now: Time) {
   @now = now
 }
 
-pub fn Ledger.take_changes(edit self) -> Changes {
-  claim identical(result, old @changes)
-  claim identical(self, Ledger { ..old self, changes: Changes {} })
+pub fn Ledger.forget_changes(edit self) {
+  claim identical(self, Ledger { ..old self, changes: @changes })
 
-  replace(edit @changes, Changes {})
+  @changes.doubted.clear()
+  @changes.origins.clear()
 }
 
 // A withdrawn loan never boosts the process again, whatever else it has received. That holds for a

@@ -50,14 +50,12 @@ pub fn Loan.has_visited(self, process: ProcessId) -> Bool {
 
 pub fn Loan.extended(self, hop: Hop) -> Loan {
   var path = List<Hop>()
-  path.reserve(@path.size + 1)  // One allocation, since each step extends every loan.
+
+  // One allocation, since this is done for each loan that's passed on.
+  path.reserve(@path.size + 1)
   path.extend(@path)
   path.push(hop)
   Loan { ..self, path }
-}
-
-pub fn Withdrawal.covers(self, loan: Loan, issued: Time) -> Bool {
-  issued < @at and loan.rests_on(@basis)
 }
 
 pub fn has_expired(issued: Time, lease: Period, now: Time) -> Bool { now - issued >= lease }

@@ -275,7 +275,9 @@ pub fn Process.step(edit self, now: Time, inputs: [Input]) -> Output {
     if input is :message(message) { refusals.append(@receive(message.grants)) }
   }
 
-  Output { messages: @lend(since), refusals }
+  messages = @lend(since)
+  @ledger.forget_changes()
+  Output { messages, refusals }
 }
 
 // Says that no loan expires, and no renewal falls due, before this time. A process that has only
@@ -387,13 +389,12 @@ fn Process.lend(edit self, since: Time) -> List<Message> {
     }
   }
 
-  changes = @ledger.take_changes()
   if @waits.is_empty() { return [] }
 
   own = Grant { loan: Loan { origin: @id, priority: @own_priority, path: [] }, issued: @ledger.now }
   var floor = @own_priority
   for wait in @waits { floor = min(floor, wait.floor else floor) }
-  news = @backlog.update(@ledger.held, changes.origins, @own_priority, floor)
+  news = @backlog.update(@ledger.held, @ledger.changes.origins, @own_priority, floor)
   everything: List<Grant> = if @waits.all(wait => wait.has_caught_up(@own_priority)) {
     []
   } else {
@@ -401,7 +402,7 @@ fn Process.lend(edit self, since: Time) -> List<Message> {
   }
 
   @own_loans.push_unique(own.loan)
-  var doubts = Doubts { loans: changes.doubted, since }
+  var doubts = Doubts { loans: copy @ledger.changes.doubted, since }
   if @ledger.knows_end_of(:priority_of(@id)) { doubts.loans.extend(@own_loans) }
   var messages = List<Message>()
   for index, edit wait in @waits {

@@ -199,7 +199,7 @@ fn Simulation.step(edit self, id: ProcessId, inputs: [Input]) {
   @outcome.timelines[id.number].record(process)
   if process.next_deadline() is some(deadline) { @agenda.wake(Slot { at: deadline, id }) }
 
-  for message in output.messages { @send(id, message) }
+  for message in take output.messages { @send(id, message) }
   for refusal in output.refusals {
     // It may have been withdrawn too, but how long that's remembered shouldn't show in the report.
     if @now >= @leases.expiry(refusal.grant.loan, refusal.grant.issued) {
@@ -210,7 +210,7 @@ fn Simulation.step(edit self, id: ProcessId, inputs: [Input]) {
   }
 }
 
-fn Simulation.send(edit self, from: ProcessId, message: Message) {
+fn Simulation.send(edit self, from: ProcessId, take message: Message) {
   proved require @outcome.issued_all(message.grants)
   claim identical(@outcome.renewals, old @outcome.renewals)
   claim every id: ProcessId {

@@ -182,8 +182,11 @@ fn with_falls(take message: Message, ledger: Ledger) -> Message {
     (old message).withdrawals.has(withdrawal) or ledger.heard.has(withdrawal)
   }
 
+  // Each grant has a different origin, so only the withdrawals that were there at first can repeat.
+  count = message.withdrawals.size
   for grant in message.grants {
-    if ledger.recent_fall(grant.loan.origin) is some(fall) { message.withdrawals.push_unique(fall) }
+    fall = ledger.recent_fall(grant.loan.origin) else continue
+    if not message.withdrawals[..count].has(fall) { message.withdrawals.push(fall) }
   }
 
   message
