@@ -2,13 +2,25 @@
 // would take exponentially many messages, and only those that are above its own priority.
 import ./holdings { Holdings }
 import ./index { Index }
-import ./loans { Grant, Priority, ProcessId }
+import ./loans { Grant, Loan, Priority, ProcessId, Time }
 
 // The origins whose loans were too low to pass on, and have to go if the process's own priority
 // falls. Each key is a loan's priority, negated, and its origin's number.
 pub type Backlog { lenders: Index<(Int, Int)> = Index() }
 
 pub fn Backlog.new() -> Backlog { Backlog {} }
+
+pub spec fn Backlog.has(self, loan: Loan) -> Bool {
+  @lenders.has((-loan.priority, loan.origin.number))
+}
+
+// Says that one of the grants has the loan's origin, is at least this high, and was issued no
+// earlier.
+pub spec fn stands_in(grants: [Grant], loan: Loan, issued: Time, least: Int) -> Bool {
+  any grant in grants {
+    grant.loan.origin == loan.origin and grant.loan.priority >= least and grant.issued >= issued
+  }
+}
 
 // What's to be passed on, now that these origins' loans have changed.
 pub fn Backlog.update(
@@ -18,8 +30,21 @@ pub fn Backlog.update(
   own: Priority,
   floor: Priority,
 ) -> List<Grant> {
+  claim every grant in result { held.issued(grant.loan) == grant.issued }
+  claim every grant in result { grant.loan.priority > own }
+  claim every loan: Loan {
+    if held.issued(loan) is some(issued)
+        and loan.priority > floor
+        and (origins.has(loan.origin) or (old self).has(loan)) {
+      (loan.priority <= own or stands_in(result, loan, issued, own + 1))
+        and (@has(loan) or stands_in(result, loan, issued, loan.priority))
+    }
+  }
+
   var due = Set<ProcessId>()
   while @lenders.first() is some(key) and -key.0 > own {
+    invariant every loan: Loan { not (old self).has(loan) or @has(loan) or due.has(loan.origin) }
+
     @lenders.remove(key)
     due.add(ProcessId { number: key.1 })
   }
@@ -37,17 +62,46 @@ pub fn Backlog.pick(
   own: Priority,
   floor: Priority,
 ) -> List<Grant> {
+  claim every loan: Loan { not (old self).has(loan) or @has(loan) }
+  claim every grant in result { held.issued(grant.loan) == grant.issued }
+  claim every grant in result { grant.loan.priority > own }
+  claim every loan: Loan {
+    if held.issued(loan) is some(issued) and loan.priority > floor and origins.has(loan.origin) {
+      (loan.priority <= own or stands_in(result, loan, issued, own + 1))
+        and (@has(loan) or stands_in(result, loan, issued, loan.priority))
+    }
+  }
+
   if origins.is_empty() { return [] }
   leaders = held.leaders(origins, floor)
   var latest = Map<ProcessId, Grant>()
-  for leader in leaders {
+  for index, leader in leaders {
+    invariant every origin, grant in latest {
+      grant.loan.origin == origin
+        and grant.loan.priority > own
+        and held.issued(grant.loan) == grant.issued
+    }
+
+    invariant every seen in leaders[..index] {
+      seen.loan.priority <= own
+        or (latest.get(seen.loan.origin) is some(grant) and grant.issued >= seen.holding.issued)
+    }
+
     loan = leader.loan
     issued = leader.holding.issued
     is_latest = not (latest.get(loan.origin) is some(other) and other.issued >= issued)
     if loan.priority > own and is_latest { latest[loan.origin] = Grant { loan, issued } }
   }
 
-  for leader in leaders {
+  for index, leader in leaders {
+    invariant every each: Loan { not (old self).has(each) or @has(each) }
+    invariant every seen in leaders[..index] {
+      @has(seen.loan)
+        or (latest.get(seen.loan.origin) is some(grant)
+          and grant.loan.priority >= seen.loan.priority
+          and grant.issued >= seen.holding.issued)
+    }
+
     loan = leader.loan
     is_matched = latest.get(loan.origin) is some(grant)
       and grant.loan.priority >= loan.priority

@@ -14,8 +14,13 @@ pub type Holdings {
   last_shelved: Time = 0,
   steps_since: Int = 0,
 }
+  claim every loan, _ in @recent { not @shelf.loans.has(loan) }
 
-pub fn Holdings.new() -> Holdings { Holdings {} }
+pub fn Holdings.new() -> Holdings {
+  claim every loan: Loan { result.get(loan) is none }
+
+  Holdings {}
+}
 
 pub fn Holdings.get(self, loan: Loan) -> Holding? { @recent.get(loan) else @shelf.loans.get(loan) }
 
@@ -23,6 +28,9 @@ pub fn Holdings.issued(self, loan: Loan) -> Time? { @get(loan)?.issued }
 
 // Adds a loan, or renews it.
 pub fn Holdings.put(edit self, loan: Loan, issued: Time, expires: Time) {
+  claim @get(loan) is some(held) and held.issued == issued and held.expires == expires
+  claim every other: Loan { other == loan or @get(other) == (old self).get(other) }
+
   if edit @recent.get(loan) is some(held) {
     held = Holding { ..held, issued, expires }
     return
@@ -36,31 +44,81 @@ pub fn Holdings.put(edit self, loan: Loan, issued: Time, expires: Time) {
 
 // Drops the loans that a withdrawal covers, and returns all that rested on its basis.
 pub fn Holdings.withdraw(edit self, withdrawal: Withdrawal) -> List<Loan> {
+  claim every loan: Loan {
+    if (old self).get(loan) is some(held) and loan.rests_on(withdrawal.basis) {
+      result.has(loan) and @get(loan) == if held.issued < withdrawal.at { none } else { held }
+    } else {
+      @get(loan) == (old self).get(loan)
+    }
+  }
+
   var resting = @shelf.resting_on(withdrawal.basis)
   for loan, _ in @recent {
+    invariant every seen: Loan {
+      @get(seen) is none
+        or _rest.has(seen)
+        or not seen.rests_on(withdrawal.basis)
+        or resting.has(seen)
+    }
+
     if loan.rests_on(withdrawal.basis) { resting.push(loan) }
   }
 
-  for loan in resting {
-    if @issued(loan) is some(issued) and issued < withdrawal.at { @remove(loan) }
+  for index, loan in resting {
+    invariant every each: Loan {
+      if (old self).get(each) is some(held)
+          and resting[..index].has(each)
+          and withdrawal.covers(each, held.issued) {
+        @get(each) is none
+      } else {
+        @get(each) == (old self).get(each)
+      }
+    }
+
+    if @issued(loan) is some(issued) and withdrawal.covers(loan, issued) { @remove(loan) }
   }
 
   resting
 }
 
 fn Holdings.remove(edit self, loan: Loan) {
+  claim every other: Loan {
+    @get(other) == if other == loan { none } else { (old self).get(other) }
+  }
+
   if @recent.swap_remove(loan) is none { @shelf.remove(loan) }
 }
 
 // Begins a step. Drops the loans that have expired, and returns them.
 pub fn Holdings.advance(edit self, now: Time) -> List<Loan> {
+  claim every loan: Loan {
+    if (old self).get(loan) is some(held) and held.expires <= now {
+      result.has(loan) and @get(loan) is none
+    } else {
+      @get(loan) == (old self).get(loan)
+    }
+  }
+
   var expired = List<Loan>()
   for loan, held in @recent {
+    invariant every seen, was in @recent {
+      _rest.has(seen) or now < was.expires or expired.has(seen)
+    }
+
     if held.expires <= now { expired.push(loan) }
   }
 
   if not expired.is_empty() { @recent.retain((_, held) => now < held.expires) }
   while @shelf.next_to_expire() is some(next) and next.holding.expires <= now {
+    invariant every _, held in @recent { now < held.expires }
+    invariant every each: Loan {
+      @get(each) == (old self).get(each)
+        or (@get(each) is none
+          and expired.has(each)
+          and (old self).get(each) is some(held)
+          and held.expires <= now)
+    }
+
     loan = copy next.loan
     @shelf.remove(loan)
     expired.push(loan)
@@ -73,8 +131,18 @@ pub fn Holdings.advance(edit self, now: Time) -> List<Loan> {
 
 // Moves the loans that haven't been issued since it last did this.
 fn Holdings.shelve(edit self, now: Time) {
+  claim every loan: Loan { @get(loan) == (old self).get(loan) }
+
   since = @last_shelved
   for loan, held in @recent {
+    invariant every each: Loan {
+      if @recent.get(each) is some(was) and was.issued < since and not _rest.has(each) {
+        @shelf.loans.get(each) == was
+      } else {
+        @shelf.loans.get(each) == (old @shelf.loans).get(each)
+      }
+    }
+
     if held.issued < since { @shelf.add(loan, held) }
   }
 
@@ -84,13 +152,33 @@ fn Holdings.shelve(edit self, now: Time) {
 }
 
 pub fn Holdings.next_expiry(self) -> Time? {
+  claim result is none or any loan: Loan { @get(loan)?.expires == result }
+  claim every loan: Loan {
+    if @get(loan) is some(held) { result is some(time) and time <= held.expires }
+  }
+
   var earliest = @shelf.next_to_expire()?.holding.expires
-  for _, held in @recent { earliest = min(earliest else held.expires, held.expires) }
+  for _, held in @recent {
+    invariant earliest is none or any loan: Loan { @get(loan)?.expires == earliest }
+    invariant every seen: Loan {
+      if @get(seen) is some(was) and not _rest.has(seen) {
+        earliest is some(time) and time <= was.expires
+      }
+    }
+
+    earliest = min(earliest else held.expires, held.expires)
+  }
+
   earliest
 }
 
 // Of the loans with the highest priority, the last to expire.
 pub fn Holdings.strongest(self) -> HeldLoan? {
+  claim if result is some(best) { @get(best.loan) == best.holding }
+  claim every loan: Loan {
+    if @get(loan) is some(held) { result is some(best) and best.is_as_strong_as(loan, held) }
+  }
+
   var best = @shelf.strongest()
   for loan, holding in @recent {
     next = HeldLoan { loan, holding }
@@ -105,6 +193,10 @@ fn strength(held: HeldLoan) -> (Int, Int, Int) {
 }
 
 pub fn Holdings.origins_above(self, level: Priority) -> Set<ProcessId> {
+  claim every loan: Loan {
+    @get(loan) is none or loan.priority <= level or result.has(loan.origin)
+  }
+
   var found = @shelf.origins_above(level)
   for loan, _ in @recent {
     if loan.priority > level { found.add(loan.origin) }
@@ -117,10 +209,31 @@ pub fn Holdings.origins_above(self, level: Priority) -> Set<ProcessId> {
 // that an origin has lent, they include the first to arrive and the latest issued.
 pub fn Holdings.leaders(self, origins: Set<ProcessId>, level: Priority) -> List<HeldLoan> {
   from self
+  claim every each in result { @get(each.loan) == each.holding }
+  claim every loan: Loan {
+    if @get(loan) is some(held) and origins.has(loan.origin) and loan.priority > level {
+      any each in result { each.leads(loan, held) }
+    }
+  }
 
   var found = List<HeldLoan>()
-  for origin in origins { found.append(@shelf.leaders(origin, level)) }
+  for origin in origins {
+    invariant every loan, held in @shelf.loans {
+      if origins.has(loan.origin) and loan.priority > level and not _rest.has(loan.origin) {
+        any each in found { each.leads(loan, held) }
+      }
+    }
+
+    found.append(@shelf.leaders(origin, level))
+  }
+
   for loan, holding in @recent {
+    invariant every seen: Loan {
+      if @get(seen) is some(held) and origins.has(seen.origin) and seen.priority > level {
+        _rest.has(seen) or any each in found { each.leads(seen, held) }
+      }
+    }
+
     if loan.priority > level and origins.has(loan.origin) { found.push(HeldLoan { loan, holding }) }
   }
 

@@ -11,9 +11,13 @@ pub data Changes {
   origins: Set<ProcessId> = Set(),  // The origins of those, and of the grants that have arrived.
 }
 
-fn Changes.doubt(edit self, take loan: Loan) {
-  @origins.add(loan.origin)
-  @doubted.push(loan)
+fn Changes.doubt(edit self, take ended: List<Loan>) {
+  claim @doubted == old @doubted + old ended
+  claim every loan in old ended { @origins.has(loan.origin) }
+  claim every origin in old @origins { @origins.has(origin) }
+
+  for loan in ended { @origins.add(loan.origin) }
+  @doubted.append(ended)
 }
 
 pub type Ledger {
@@ -81,6 +85,23 @@ pub spec fn Ledger.has_flaw(self, loan: Loan, issued: Int, flaw: Flaw) -> Bool {
     :expired => @now >= issued + @leases.of(loan.origin)
     :older_than_process => issued < @started
   }
+}
+
+// Says that if the grant has been withdrawn, the changes show it.
+pub spec fn Ledger.hides_no_end(self, loan: Loan, issued: Int) -> Bool {
+  @is_valid(loan, issued) or @now >= issued + @leases.of(loan.origin) or @changes.doubted.has(loan)
+}
+
+// Says that the changes have all that they had before, and all that has happened since.
+pub spec fn Ledger.has_noted_changes(self, before: Ledger) -> Bool {
+  every grant in before.received {
+    if before.hides_no_end(grant.loan, grant.issued) { @hides_no_end(grant.loan, grant.issued) }
+  }
+    and every loan: Loan {
+      @changes.origins.has(loan.origin)
+        or (not before.changes.origins.has(loan.origin)
+          and @held.get(loan) == before.held.get(loan))
+    }
 }
 
 pub fn Ledger.new(leases: Leases, now: Time) -> Ledger {
@@ -153,7 +174,13 @@ pub fn Ledger.recent_fall(self, origin: ProcessId) -> Withdrawal? {
   @withdrawal_after(@now - @leases.of(origin), :priority_of(origin))
 }
 
-pub fn Ledger.knows_end_of(self, basis: Basis) -> Bool { @withdrawn.has(basis) }
+pub fn Ledger.knows_end_of(self, basis: Basis) -> Bool {
+  claim result or every withdrawal in @heard {
+    withdrawal.basis != basis or withdrawal.at + @leases.longest <= @now
+  }
+
+  @withdrawn.has(basis)
+}
 
 fn Ledger.withdrawal_after(self, time: Int, basis: Basis) -> Withdrawal? {
   latest = try @withdrawn.get(basis)
@@ -162,6 +189,7 @@ fn Ledger.withdrawal_after(self, time: Int, basis: Basis) -> Withdrawal? {
 
 // Takes a grant that has arrived, or returns why it's refused.
 pub fn Ledger.receive(edit self, grant: Grant) -> Flaw? {
+  claim @has_noted_changes(old self)
   claim @received == old @received + [grant]
   claim identical(self, Ledger { ..old self, held: @held, changes: @changes, received: @received })
   claim (result is none) == @is_valid(grant.loan, grant.issued)
@@ -178,6 +206,7 @@ pub fn Ledger.receive(edit self, grant: Grant) -> Flaw? {
 }
 
 pub fn Ledger.withdraw(edit self, withdrawal: Withdrawal) {
+  claim @has_noted_changes(old self)
   claim @heard == old @heard + [withdrawal]
   claim identical(self, Ledger {
     ..old self,
@@ -189,7 +218,7 @@ pub fn Ledger.withdraw(edit self, withdrawal: Withdrawal) {
 
   is_known = @withdrawn.get(withdrawal.basis) is some(latest) and latest.at >= withdrawal.at
   if not is_known {
-    for loan in take @held.withdraw(withdrawal) { @changes.doubt(loan) }
+    @changes.doubt(@held.withdraw(withdrawal))
     @withdrawn[withdrawal.basis] = withdrawal
   }
 
@@ -198,6 +227,7 @@ pub fn Ledger.withdraw(edit self, withdrawal: Withdrawal) {
 
 pub fn Ledger.advance(edit self, now: Time) {
   require now >= @now
+  claim @has_noted_changes(old self)
   claim identical(self, Ledger {
     ..old self,
     now,
@@ -207,7 +237,7 @@ pub fn Ledger.advance(edit self, now: Time) {
     last_swept: @last_swept,
   })
 
-  for loan in take @held.advance(now) { @changes.doubt(loan) }
+  @changes.doubt(@held.advance(now))
 
   // Any origin's loan may have gone through a request, so withdrawals are kept for the longest
   // lease. Once a lease is often enough to forget, and keeps a step from visiting every withdrawal.

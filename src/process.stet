@@ -3,6 +3,7 @@
 part wait
 
 import ./backlog { Backlog }
+import ./holdings { Holdings }
 import ./ledger { Flaw, Ledger, takes_back }
 import ./leases { Leases }
 import ./loans {
@@ -50,6 +51,17 @@ pub type Process {
     every grant in message.grants {
       is_settled(@sent, @ledger, message.to, grant)
         or any wait in @waits { wait.tracks(message.to, grant) }
+    }
+  }
+
+  // A step need only look at what has changed. That shows any withdrawal of what it has lent, and
+  // any loan that it has yet to pass on, unless that's in the backlog.
+  claim every loan in @own_loans { loan.origin == @id and loan.path.size == 0 }
+  claim every wait in @waits { wait.is_watched(@ledger, @own_loans) }
+  claim every wait in @waits {
+    every loan: Loan {
+      @ledger.changes.origins.has(loan.origin)
+        or wait.has_kept_up(@sent, @ledger.held, @backlog, loan)
     }
   }
 
@@ -160,13 +172,7 @@ spec fn Process.is_waiting(self, hop: Hop) -> Bool {
 spec fn Process.has_passed_all_on(self, hop: Hop) -> Bool {
   every loan: Loan {
     if @ledger.held.issued(loan) is some(issued) and loan.priority > @own_priority {
-      any latest: Loan {
-        @ledger.held.issued(latest) is some(renewed)
-          and latest.origin == loan.origin
-          and latest.priority > @own_priority
-          and renewed >= issued
-          and has_lent(@sent, latest, hop, renewed)
-      }
+      has_passed_on(@sent, @ledger.held, hop, loan, issued, @own_priority + 1)
     }
   }
 }
@@ -341,6 +347,14 @@ fn Process.handle(edit self, input: Input) {
 }
 
 fn Process.receive(edit self, grants: [Grant]) -> List<Refusal> {
+  claim every grant in grants {
+    @ledger.is_valid(grant.loan, grant.issued) or any refusal in result { refusal.grant == grant }
+  }
+
+  claim every refusal in result {
+    @ledger.has_flaw(refusal.grant.loan, refusal.grant.issued, refusal.flaw)
+  }
+
   claim @has_same_id_and_clock(old self)
   claim identical(self, Process { ..old self, ledger: @ledger })
   claim @ledger.received == old @ledger.received + grants and @ledger.heard == old @ledger.heard
@@ -373,7 +387,21 @@ fn Process.change_priority(edit self, priority: Priority) {
 
 // Tells each process that this one waits on what has changed for it since its last step.
 fn Process.lend(edit self, since: Time) -> List<Message> {
-  claim identical(self, Process { ..old self, waits: @waits, sent: @sent })
+  proved require since <= @ledger.now
+  claim identical(self, Process {
+    ..old self,
+    waits: @waits,
+    sent: @sent,
+    backlog: @backlog,
+    own_loans: @own_loans,
+  })
+
+  // It has dealt with all of the ledger's changes.
+  claim every wait in @waits { wait.doubts_only(@ledger, @own_loans) }
+  claim every wait in @waits {
+    every loan: Loan { wait.has_kept_up(@sent, @ledger.held, @backlog, loan) }
+  }
+
   claim @sent == old @sent + result
   claim every hop: Hop { @is_waiting(hop) == (old self).is_waiting(hop) }
   claim every message in result { @can_back(message) and @may_send(message) }
@@ -404,6 +432,7 @@ fn Process.lend(edit self, since: Time) -> List<Message> {
   @own_loans.push_unique(own.loan)
   var doubts = Doubts { loans: copy @ledger.changes.doubted, since }
   if @ledger.knows_end_of(:priority_of(@id)) { doubts.loans.extend(@own_loans) }
+  prove every wait in @waits { wait.doubts_only(@ledger, doubts.loans) }
   var messages = List<Message>()
   for index, edit wait in @waits {
     // The requests that are done have lent all that they should.
@@ -414,13 +443,23 @@ fn Process.lend(edit self, since: Time) -> List<Message> {
       each.renew_at <= @ledger.now or each.has_renewed(@sent, own.loan, @renewal)
     }
 
-    invariant every done in @waits[..index] {
-      done.is_over or (@ledger.now < done.renew_at and @has_passed_all_on(done.hop))
+    invariant every done in @waits[..index] { done.is_over or @ledger.now < done.renew_at }
+
+    invariant every at in 0..index {
+      was = (old @waits)[at]
+      offered = if was.has_caught_up(@own_priority) { news } else { everything }
+      @waits[at].hop == was.hop
+        and @waits[at].floor == min(was.floor else @own_priority, @own_priority)
+        and (@waits[at].is_over
+          or every source in offered { has_lent(@sent, source.loan, was.hop, source.issued) })
     }
+
+    invariant every each in @waits { each.is_watched(@ledger, @own_loans) }
+    invariant every done in @waits[..index] { done.doubts_only(@ledger, @own_loans) }
 
     // A grant that's no longer valid has been settled, unless its request is still to come.
     invariant every each in @waits { each.is_sound(@ledger) }
-    invariant every done in @waits[..index] { not done.is_over or done.has_only_valid(@ledger) }
+    invariant every done in @waits[..index] { not done.is_over or done.has_none_withdrawn(@ledger) }
     invariant every sent in old @sent {
       every grant in sent.grants {
         @ledger.is_valid(grant.loan, grant.issued)

@@ -45,7 +45,40 @@ spec fn has_lent(sent: [Message], source: Loan, hop: Hop, since: Int) -> Bool {
   }
 }
 
-// The same, going by the wait's own record.
+// Says that a loan that's held has been lent as it now stands, which has this loan's origin, is at
+// least this high, and was issued no earlier.
+spec fn has_passed_on(
+  sent: [Message],
+  held: Holdings,
+  hop: Hop,
+  loan: Loan,
+  issued: Time,
+  least: Int,
+) -> Bool {
+  any latest: Loan {
+    held.issued(latest) is some(renewed)
+      and latest.origin == loan.origin
+      and latest.priority >= least
+      and renewed >= issued
+      and has_lent(sent, latest, hop, renewed)
+  }
+}
+
+spec fn Wait.has_kept_up(
+  self,
+  sent: [Message],
+  held: Holdings,
+  later: Backlog,
+  loan: Loan,
+) -> Bool {
+  issued = held.issued(loan) else return true
+  floor = @floor else return true
+  loan.priority <= floor
+    or later.has(loan)
+    or has_passed_on(sent, held, @hop, loan, issued, loan.priority)
+}
+
+// Says what `has_lent` does, going by the wait's own record.
 spec fn Wait.has_noted(self, source: Loan, since: Int) -> Bool {
   has_been_to(source, @hop.to) or (@lent.get(source) is some(lent) and lent.grant.issued >= since)
 }
@@ -97,8 +130,28 @@ spec fn Wait.is_sound(self, ledger: Ledger) -> Bool {
   }
 }
 
-spec fn Wait.has_only_valid(self, ledger: Ledger) -> Bool {
-  every _, lent in @lent { ledger.is_valid(lent.grant.loan, lent.grant.issued) }
+spec fn Wait.has_none_withdrawn(self, ledger: Ledger) -> Bool {
+  every _, lent in @lent {
+    has_run_out(ledger, lent.grant) or ledger.is_valid(lent.grant.loan, lent.grant.issued)
+  }
+}
+
+// Says that each grant extends one of `own`, or else one whose withdrawal the ledger would show.
+spec fn Wait.is_watched(self, ledger: Ledger, own: [Loan]) -> Bool {
+  every source, lent in @lent {
+    own.has(source)
+      or (ledger.received.has(Grant { loan: source, issued: lent.grant.issued })
+        and ledger.hides_no_end(source, lent.grant.issued))
+  }
+}
+
+// Says that each grant extends a loan that's valid or among these, unless it has expired.
+spec fn Wait.doubts_only(self, ledger: Ledger, sources: [Loan]) -> Bool {
+  every source, lent in @lent {
+    sources.has(source)
+      or has_run_out(ledger, lent.grant)
+      or ledger.is_valid(source, lent.grant.issued)
+  }
 }
 
 // Says that the request needs only what's in the backlog.
@@ -114,12 +167,18 @@ fn Wait.update(
   borrowed: [Grant],
   renewal: Period,
 ) -> Message {
-  proved require @is_sound(ledger)
+  proved require @is_sound(ledger) and @doubts_only(ledger, doubts.loans)
+  proved require doubts.since <= ledger.now
+  claim @floor == min((old @floor) else own.loan.priority, own.loan.priority)
   claim @hop == old @hop and @is_over == old @is_over and result.to == @hop.to
   claim every withdrawal in result.withdrawals { ledger.heard.has(withdrawal) }
   claim every grant in result.grants { not @is_over and grant.loan.path.last() == @hop }
   claim every source, lent in @lent {
-    (old @lent).get(source) == lent or result.grants.has(lent.grant)
+    offer = Grant { loan: source, issued: lent.grant.issued }
+    extends(lent.grant.loan, source, @hop)
+      and (((old @lent).get(source) == lent
+          and (has_run_out(ledger, offer) or ledger.is_valid(source, offer.issued)))
+        or (result.grants.has(lent.grant) and (offer == own or borrowed.has(offer))))
   }
 
   claim if @is_over or ledger.now < old @renew_at {
@@ -141,7 +200,7 @@ fn Wait.update(
       or (ledger.is_valid(lent.grant.loan, lent.grant.issued) and @lent.get(source) == lent)
   }
 
-  claim not @is_over or @has_only_valid(ledger)
+  claim not @is_over or @has_none_withdrawn(ledger)
   claim every grant in result.grants { @tracks(result.to, grant) or settles(result, grant) }
 
   claim tells_of_falls(result, ledger)
@@ -156,9 +215,11 @@ fn Wait.update(
     }
 
     for source in borrowed {
+      invariant every key, lent in @lent { extends(lent.grant.loan, key, @hop) }
       invariant every grant in grants {
-        any _, lent in @lent {
-          lent.grant.loan == grant.loan
+        any key: Loan {
+          @lent.get(key) is some(lent)
+            and lent.grant.loan == grant.loan
             and lent.grant.issued >= grant.issued
             and grants.has(lent.grant)
         }
@@ -195,6 +256,8 @@ fn with_falls(take message: Message, ledger: Ledger) -> Message {
 // Extends a grant through this request. Returns none if that has been sent already, or if it would
 // go around a circle, back to a process that it has been through.
 fn Wait.pass_on(edit self, ledger: Ledger, source: Grant) -> Grant? {
+  proved require every key, lent in @lent { extends(lent.grant.loan, key, @hop) }
+  claim every key, lent in @lent { extends(lent.grant.loan, key, @hop) }
   claim @hop == old @hop
   claim if result is some(grant) { continues(grant, source, @hop.to) }
 
@@ -215,10 +278,27 @@ fn Wait.pass_on(edit self, ledger: Ledger, source: Grant) -> Grant? {
 
 // Forgets what was lent and is no longer valid, and returns the withdrawals that caused any of it.
 fn Wait.take_back(edit self, ledger: Ledger, doubts: Doubts) -> List<Withdrawal> {
+  proved require @is_sound(ledger) and @doubts_only(ledger, doubts.loans)
+  proved require doubts.since <= ledger.now
+  claim identical(self, Wait { ..old self, lent: @lent })
+  claim every cause in result { ledger.heard.has(cause) }
+  claim every source, lent in @lent { (old @lent).get(source) == lent }
+  claim @has_none_withdrawn(ledger)
+  claim every source, lent in old @lent {
+    @lent.get(source) == lent
+      or has_run_out(ledger, lent.grant)
+      or any cause in result { takes_back(cause, lent.grant.loan, lent.grant.issued) }
+  }
+
   var ended = @forget_invalid(ledger, doubts.loans)
   ended.sort_by(lent => lent.number)
   var causes = List<Withdrawal>()
-  for lent in ended {
+  for index, lent in ended {
+    invariant every seen in ended[..index] {
+      has_run_out(ledger, seen.grant)
+        or any cause in causes { takes_back(cause, seen.grant.loan, seen.grant.issued) }
+    }
+
     // What had expired by the last step needs no withdrawal.
     grant = lent.grant
     if ledger.leases.expiry(grant.loan, grant.issued) <= doubts.since { continue }
@@ -231,22 +311,63 @@ fn Wait.take_back(edit self, ledger: Ledger, doubts: Doubts) -> List<Withdrawal>
 // Removes and returns the grants that are no longer valid. While the request lasts, only those that
 // extend one of `sources` can have been withdrawn, so it goes through whichever list is shorter.
 fn Wait.forget_invalid(edit self, ledger: Ledger, sources: [Loan]) -> List<Lent> {
-  var ended = List<Lent>()
-  if sources.size >= @lent.size or ledger.knows_end_of(:request(@hop.request)) {
-    @lent.retain((_, lent) => {
-      is_valid = ledger.flaw(lent.grant.loan, lent.grant.issued) is none
-      if not is_valid { ended.push(lent) }
-      is_valid
-    })
-
-    return ended
+  proved require @is_sound(ledger) and @doubts_only(ledger, sources)
+  claim identical(self, Wait { ..old self, lent: @lent })
+  claim every source, lent in @lent { (old @lent).get(source) == lent }
+  claim every source, lent in old @lent { @lent.get(source) == lent or result.has(lent) }
+  claim every lent in result {
+    lent.grant.issued >= ledger.started and not ledger.is_valid(lent.grant.loan, lent.grant.issued)
   }
 
-  for source in sources {
-    grant = @lent.get(source)?.grant else continue
-    if ledger.flaw(grant.loan, grant.issued) is none { continue }
+  claim @has_none_withdrawn(ledger)
+
+  var invalid = List<Loan>()
+  if sources.size >= @lent.size or ledger.knows_end_of(:request(@hop.request)) {
+    for source, lent in @lent {
+      invariant every each in invalid { @has_invalid(ledger, each) }
+      invariant every seen, _ in @lent {
+        _rest.has(seen) or not @has_invalid(ledger, seen) or invalid.has(seen)
+      }
+
+      if lent.is_flawed(ledger) { invalid.push(source) }
+    }
+  } else {
+    for index, source in sources {
+      invariant every each in invalid { @has_invalid(ledger, each) }
+      invariant every seen in sources[..index] {
+        not @has_invalid(ledger, seen) or invalid.has(seen)
+      }
+
+      if @lent.get(source) is some(lent) and lent.is_flawed(ledger) { invalid.push(source) }
+    }
+  }
+
+  prove every source, lent in @lent {
+    invalid.has(source) or has_run_out(ledger, lent.grant) or not @has_invalid(ledger, source)
+  }
+
+  var ended = List<Lent>()
+  for index, source in invalid {
+    invariant every each, lent in @lent {
+      (old @lent).get(each) == lent and not invalid[..index].has(each)
+    }
+
+    invariant every each, lent in old @lent { @lent.get(each) == lent or ended.has(lent) }
+    invariant every lent in ended {
+      lent.grant.issued >= ledger.started
+        and not ledger.is_valid(lent.grant.loan, lent.grant.issued)
+    }
+
     if @lent.swap_remove(source) is some(lent) { ended.push(lent) }
   }
 
   ended
+}
+
+spec fn Wait.has_invalid(self, ledger: Ledger, source: Loan) -> Bool {
+  @lent.get(source) is some(lent) and not ledger.is_valid(lent.grant.loan, lent.grant.issued)
+}
+
+fn Lent.is_flawed(self, ledger: Ledger) -> Bool {
+  ledger.flaw(@grant.loan, @grant.issued) is not none
 }
