@@ -1,9 +1,7 @@
 # Notes
 
 ## Open questions
-- Should a process pass on a loan that's no higher than its own priority, if that loan has the longer
-  lease? It doesn't, so a service's urgency gets past a more urgent tab only as well as the tab's own
-  does. That shows only where the tab's lease is too short for its renewals, delays or losses.
+None.
 
 ## Rules that must always hold
 1. A process runs at exactly the highest of its own priority and its valid loans.
@@ -24,13 +22,19 @@
 9. Giving every process the same timings gives the same report as setting them on the `lease` line.
 10. Every unexpired loan that a process receives is either valid in that millisecond or listed as
     refused, whatever the order of what happened in it.
+11. Requests that have ended don't slow a run down, however they ended. README.md's "Speed" has the
+    one cost that the other rules force.
 
 ## Other rules
+- **Only higher loans are passed on.** A process doesn't pass on a loan that's no higher than its own
+  priority, whatever its timings. This can cost both when that process's lease is too short and when
+  it renews slowly.
+- **A timeline dates a request's end** by what that process knew, even if it was cancelled earlier.
 - **One shared clock.** All the processes read one monotonic clock. A loan's expiry is a fixed time,
   which neither a slow channel nor another trip around a circle can move.
 - **Withdrawn once heard.** A loan is withdrawn at a process from the moment that the process hears
-  so. It hears of a fall in priority with any later loan of that origin, unless the origin has
-  crashed since. Until it hears, it may take a late renewal, even after the boost had expired. Rule
+  so. It hears of a fall in priority or a restart with any later loan of that origin.
+  Until it hears, it may take a late renewal, even after the boost had expired. Rule
   2 bounds that: the loan ends within its origin's lease of the withdrawal.
 - **A boost may dip.** A process passes on only one path for each renewal of an origin. If the
   withdrawal of that path gets to the far end before another path does, the priority there falls
@@ -43,7 +47,8 @@
 - The longest lease counts a process that never lends, but not a `lease` line that nobody goes by.
 - Only loans and withdrawals cross the lossy channels. Requests and replies happen when the script
   says.
-- A withdrawal is never sent again by itself. If it's lost, and no later loan brings it, the loan
+- The end of a request isn't repeated, and no withdrawal is sent again by itself.
+  If it's lost, and no later loan brings it, the loan
   ends by expiring.
 - If several withdrawals cover a loan, the report names one of them.
 - A loan that expired, but wasn't withdrawn, comes back with the next renewal that arrives.

@@ -108,12 +108,17 @@ and after a restart. The others go by that line, wherever it stands among the se
   has expired, so a late renewal is refused by whatever path it comes. For the origin's lease after a
   drop in its priority, each of its loans carries the withdrawal too, in case the first was lost or
   slow.
-- **Restart.** A process refuses loans that were issued before it started, since it may have
-  forgotten their withdrawal.
+- **Restart.** A restart withdraws all that the process issued before it, just as a drop in priority
+  does, but sends nothing by itself. Its loans carry only the latest of its restarts and drops. It
+  also refuses loans that were issued before it started, since it may have forgotten their withdrawal.
+
+Two of these rules have a price. The end of a request isn't repeated, so one lost withdrawal can leave
+a process high for a whole lease. A restarted process refuses older loans, so a restart can leave it
+low for a whole renewal period.
 
 So a loan is *valid* at a process if it has arrived, hasn't expired, isn't covered by a withdrawal
 that the process knows of, and isn't older than the process. The rules are in src/ledger.stet,
-src/process.stet and src/wait.stet. NOTES.md has the finer points.
+src/process.stet, src/backlog.stet and src/wait.stet. NOTES.md has the finer points.
 
 ## What's proved and what's tested
 The proofs are about runs that finish. They don't rule out a panic, or running out of memory. They
@@ -134,8 +139,10 @@ src/process.stet). Each restart begins afresh, with no memory of what it had hea
 - A loan never boosts it again once it has heard the withdrawal, or if the withdrawal dates from
   before its restart. Until it hears, a late renewal can boost it.
 - Its own priority, its pending requests, and the loans and withdrawals that it knows of are exactly
-  those that its events and messages gave it. It issues a withdrawal when a request ends or its
-  priority falls, and at no other time.
+  those that its events and messages gave it. It issues a withdrawal when a request ends, its
+  priority falls or it restarts, and at no other time.
+- Each loan that it receives is either valid at the end of that millisecond, or refused with a true
+  reason. Listing the refusals is only tested.
 - Each loan that it sends goes through a pending request, and is either its own priority as of now,
   or a valid loan that it received, with the same origin, priority and time of issue. None goes to a
   process that's on its path.
@@ -145,8 +152,8 @@ src/process.stet). Each restart begins afresh, with no memory of what it had hea
 - It sends only withdrawals that it knows of. When it learns that a loan is withdrawn, it tells each
   process that it lent it to, unless the loan has expired or was renewed after the withdrawal. This
   leaves out a loan that's dated in the future.
-- With each loan it sends the latest drop in that origin's priority that it knows of, if that was
-  within that origin's lease.
+- With each loan it sends that origin's latest restart or drop in priority that it knows of, if
+  that was within that origin's lease.
 
 **Proved of each timeline** (src/timeline.stet):
 - Each step records the priority that the process should run at, and leaves the past as it was.
@@ -176,8 +183,8 @@ and with links that fail and recover, and some have mixed timings.
   crosses every link that's sound or has recovered, once nothing has changed for a renewal period
   plus the delays. Until then a boost may dip, as NOTES.md says. With all links sound, the
   priorities settle to a central scheduler's. Only that last part is tested with mixed timings.
-- That a loan from before a drop in priority never boosts a process that has had one from after it,
-  by any path. This leaves out an origin that crashed in between.
+- That a loan from before a restart or a drop in priority never boosts a process that has had one
+  from after it, by any path.
 - That exactly the refused loans are listed, with true reasons, and that the totals are right.
 - That the due priorities and their chains are right, against a search of every chain, and that each
   request's ending, each loan that was sent and each restart are noted rightly. So a whole gap is
@@ -194,9 +201,15 @@ once in a millisecond, only a process that's down is started, and gaps are only 
 kept all of its messages.
 
 ## Speed
-Requests that have ended don't slow a run down (test/ended.sh), but pending ones do. A process
-passes loans on through each of its own requests, so the time grows with the square of the number
-that are pending at once, or faster.
+Requests that have ended don't slow a run down, even if their loans are left to expire (test/ended.sh
+and test/leftover.sh). The rules force one exception: a new request has to carry a loan of each more
+urgent origin that's still held, even one that has crashed unheard. An event costs no time for other
+processes' requests (test/pending.sh).
+
+Pending requests do slow a run down. A process passes loans on through each of its own, so the time
+can grow with the square of the number that are pending at once, or faster. These times are from
+before loans were indexed. Smaller runs like the first and third have since become 10% to 25% slower,
+and ones like the second faster.
 
 | Script | Took |
 |-|-|
