@@ -43,7 +43,9 @@ pub fn Backlog.update(
 
   var due = Set<ProcessId>()
   while @lenders.first() is some(key) and -key.0 > own {
-    invariant every loan: Loan { not (old self).has(loan) or @has(loan) or due.has(loan.origin) }
+    invariant every loan: Loan {
+      not (old self).has(loan) or @has(loan) or due.has(loan.origin)
+    }
 
     @lenders.remove(key)
     due.add(ProcessId { number: key.1 })

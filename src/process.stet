@@ -2,7 +2,7 @@
 // it, and it sends only to the processes that it's waiting on.
 part wait
 
-import ./backlog { Backlog }
+import ./backlog { Backlog, stands_in }
 import ./holdings { Holdings }
 import ./ledger { Flaw, Ledger, takes_back }
 import ./leases { Leases }
@@ -277,7 +277,12 @@ pub fn Process.step(edit self, now: Time, inputs: [Input]) -> Output {
 
   // The grants come last, so that each is judged by every withdrawal of this millisecond.
   var refusals = List<Refusal>()
-  for input in inputs {
+  for index, input in inputs {
+    invariant every grant in inputs[..index].flat_map(grants_in) {
+      @ledger.is_valid(grant.loan, grant.issued)
+        or any refusal in refusals { refusal.grant == grant }
+    }
+
     if input is :message(message) { refusals.append(@receive(message.grants)) }
   }
 
@@ -421,12 +426,30 @@ fn Process.lend(edit self, since: Time) -> List<Message> {
 
   own = Grant { loan: Loan { origin: @id, priority: @own_priority, path: [] }, issued: @ledger.now }
   var floor = @own_priority
-  for wait in @waits { floor = min(floor, wait.floor else floor) }
+  for index, wait in @waits {
+    invariant floor <= @own_priority
+    invariant every seen in @waits[..index] { floor <= (seen.floor else floor) }
+
+    floor = min(floor, wait.floor else floor)
+  }
+
   news = @backlog.update(@ledger.held, @ledger.changes.origins, @own_priority, floor)
   everything: List<Grant> = if @waits.all(wait => wait.has_caught_up(@own_priority)) {
     []
   } else {
     @backlog.pick(@ledger.held, @ledger.held.origins_above(@own_priority), @own_priority, floor)
+  }
+
+  prove every wait in @waits {
+    if wait.has_caught_up(@own_priority) {
+      wait.needs_only(news, @sent, @ledger.held, @backlog, @own_priority)
+    }
+  }
+
+  prove every wait in @waits {
+    if not wait.has_caught_up(@own_priority) {
+      wait.needs_only(everything, @sent, @ledger.held, @backlog, @own_priority)
+    }
   }
 
   @own_loans.push_unique(own.loan)
@@ -481,6 +504,17 @@ fn Process.lend(edit self, since: Time) -> List<Message> {
       @sent = proof_only(@sent + [message])
       messages.push(message)
     }
+  }
+
+  prove every at in 0..@waits.size {
+    if not @waits[at].is_over {
+      @has_passed_all_on(@waits[at].hop)
+        and every loan: Loan { @waits[at].has_kept_up(@sent, @ledger.held, @backlog, loan) }
+    }
+  } by {
+    was = (old @waits)[at]
+    offered = if was.has_caught_up(@own_priority) { news } else { everything }
+    catches_up(was, @waits[at], old @sent, messages, @ledger.held, @backlog, offered, @own_priority)
   }
 
   @waits.retain(wait => not wait.is_over)

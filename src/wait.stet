@@ -78,6 +78,50 @@ spec fn Wait.has_kept_up(
     or has_passed_on(sent, held, @hop, loan, issued, loan.priority)
 }
 
+// Says that whatever the request has yet to carry is among the offered grants, or can wait in the
+// backlog.
+spec fn Wait.needs_only(
+  self,
+  offered: [Grant],
+  sent: [Message],
+  held: Holdings,
+  later: Backlog,
+  own: Priority,
+) -> Bool {
+  every grant in offered { held.issued(grant.loan) == grant.issued } and every loan: Loan {
+    if held.issued(loan) is some(issued) and loan.priority > min(@floor else own, own) {
+      has_passed_on(sent, held, @hop, loan, issued, loan.priority)
+        or ((loan.priority <= own or stands_in(offered, loan, issued, own + 1))
+          and (later.has(loan) or stands_in(offered, loan, issued, loan.priority)))
+    }
+  }
+}
+
+// A request that has carried all that it needed is up to date.
+proof fn catches_up(
+  was: Wait,
+  wait: Wait,
+  before: [Message],
+  messages: [Message],
+  held: Holdings,
+  later: Backlog,
+  offered: [Grant],
+  own: Priority,
+) {
+  require was.needs_only(offered, before, held, later, own)
+  require wait.hop == was.hop and wait.floor == min(was.floor else own, own)
+  require every source in offered {
+    has_lent(before + messages, source.loan, was.hop, source.issued)
+  }
+
+  claim every loan: Loan { wait.has_kept_up(before + messages, held, later, loan) }
+  claim every loan: Loan {
+    if held.issued(loan) is some(issued) and loan.priority > own {
+      has_passed_on(before + messages, held, wait.hop, loan, issued, own + 1)
+    }
+  }
+}
+
 // Says what `has_lent` does, going by the wait's own record.
 spec fn Wait.has_noted(self, source: Loan, since: Int) -> Bool {
   has_been_to(source, @hop.to) or (@lent.get(source) is some(lent) and lent.grant.issued >= since)
@@ -207,6 +251,7 @@ fn Wait.update(
 
   if not @has_caught_up(own.loan.priority) { @floor = own.loan.priority }
   withdrawals = @take_back(ledger, doubts)
+  spec kept = @lent
   var grants = List<Grant>()
   if not @is_over {
     if ledger.now >= @renew_at {
@@ -214,8 +259,27 @@ fn Wait.update(
       if @pass_on(ledger, own) is some(grant) { grants.push(grant) }
     }
 
-    for source in borrowed {
+    for index, source in borrowed {
       invariant every key, lent in @lent { extends(lent.grant.loan, key, @hop) }
+      invariant every seen in borrowed[..index] { @has_noted(seen.loan, seen.issued) }
+      invariant ledger.now < old @renew_at or @has_noted(own.loan, own.issued)
+      invariant every key, lent in @lent {
+        offer = Grant { loan: key, issued: lent.grant.issued }
+        kept.get(key) == lent or (grants.has(lent.grant) and (offer == own or borrowed.has(offer)))
+      }
+
+      invariant every key, was in kept {
+        @lent.get(key) is some(lent)
+          and (lent == was
+            or (grants.has(lent.grant)
+              and lent.grant.loan == was.grant.loan
+              and lent.grant.issued > was.grant.issued))
+      }
+
+      invariant every grant in grants {
+        continues(grant, own, @hop.to) or any seen in borrowed { continues(grant, seen, @hop.to) }
+      }
+
       invariant every grant in grants {
         any key: Loan {
           @lent.get(key) is some(lent)
@@ -258,8 +322,22 @@ fn with_falls(take message: Message, ledger: Ledger) -> Message {
 fn Wait.pass_on(edit self, ledger: Ledger, source: Grant) -> Grant? {
   proved require every key, lent in @lent { extends(lent.grant.loan, key, @hop) }
   claim every key, lent in @lent { extends(lent.grant.loan, key, @hop) }
-  claim @hop == old @hop
-  claim if result is some(grant) { continues(grant, source, @hop.to) }
+  claim identical(self, Wait { ..old self, lent: @lent, next_number: @next_number })
+  claim @has_noted(source.loan, source.issued)
+  claim every key: Loan {
+    (key == source.loan and result is not none) or @lent.get(key) == (old @lent).get(key)
+  }
+
+  claim if result is some(grant) {
+    continues(grant, source, @hop.to)
+      and grant.loan.path.last() == @hop
+      and @lent.get(source.loan) is some(lent)
+      and lent.grant == grant
+  }
+
+  claim if result is some(grant) and (old @lent).get(source.loan) is some(was) {
+    was.grant.loan == grant.loan and was.grant.issued < grant.issued
+  }
 
   if source.loan.has_visited(@hop.to) { return none }
   if edit @lent.get(source.loan) is some(lent) {
