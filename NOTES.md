@@ -34,8 +34,8 @@ None.
   which neither a slow channel nor another trip around a circle can move.
 - **Withdrawn once heard.** A loan is withdrawn at a process from the moment that the process hears
   so. It hears of a fall in priority or a restart with any later loan of that origin.
-  Until it hears, it may take a late renewal, even after the boost had expired. Rule
-  2 bounds that: the loan ends within its origin's lease of the withdrawal.
+  Until it hears, it may take a late renewal, even after the boost had expired. Rule 2 bounds that:
+  the loan ends within its origin's lease of the withdrawal.
 - **A boost may dip.** A process passes on only one path for each renewal of an origin. If the
   withdrawal of that path gets to the far end before another path does, the priority there falls
   until it arrives, though the origin waited throughout.
@@ -47,9 +47,8 @@ None.
 - The longest lease counts a process that never lends, but not a `lease` line that nobody goes by.
 - Only loans and withdrawals cross the lossy channels. Requests and replies happen when the script
   says.
-- The end of a request isn't repeated, and no withdrawal is sent again by itself.
-  If it's lost, and no later loan brings it, the loan
-  ends by expiring.
+- The end of a request isn't repeated, and no withdrawal is sent again by itself. If it's lost, and
+  no later loan brings it, the loan ends by expiring.
 - If several withdrawals cover a loan, the report names one of them.
 - A loan that expired, but wasn't withdrawn, comes back with the next renewal that arrives.
 - A request to a process that's down stays pending, and boosts it again after its restart.

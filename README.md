@@ -207,16 +207,14 @@ urgent origin that's still held, even one that has crashed unheard. An event cos
 processes' requests (test/pending.sh).
 
 Pending requests do slow a run down. A process passes loans on through each of its own, so the time
-can grow with the square of the number that are pending at once, or faster. These times are from
-before loans were indexed. Smaller runs like the first and third have since become 10% to 25% slower,
-and ones like the second faster.
+can grow with the square of the number that are pending at once, or faster.
 
 | Script | Took |
 |-|-|
-| A million requests among 100 tabs, 50 at a time | 4 s and 480 MB |
-| Ten simulated seconds, with 300 requests waiting on net and 300 of net's on the disk | 10 s |
-| Five simulated seconds of 50 processes that all wait on each other | 17 s |
-| 100,000 requests of one process, all pending at once | 51 s |
+| A million requests among 100 tabs, 50 at a time | 3.5 s and 340 MB |
+| Ten simulated seconds, with 300 requests waiting on net and 300 of net's on the disk, all made at 0 | 2 s |
+| Five simulated seconds of 50 processes that all wait on each other | 20 s |
+| 100,000 requests of one process, all pending at once and then replied to | 47 s |
 
 Measuring steps from one change to the next, so idle time costs nothing, and it usually adds little
 to the run (test/measure.sh). `--gaps` keeps every message in memory, often 250 bytes each. When
@@ -227,4 +225,4 @@ a process's chain ends, finding the next one visits every process that's waiting
 | `--gaps` on ten minutes of 50 tabs and 50,000 requests, 20 at a time | 0.5 s and 66 MB |
 | The same, 400 at a time, which sends 5.1 million messages | 23 s and 1.2 GB, and as long without |
 | `--gaps` on 50,000 urgent requests to a process with 5,000 idle waiters | 16 s, or 0.4 s without |
-| `--seeds 0..99999` on examples/circle.txt | 9 s |
+| `--seeds 0..99999` on examples/circle.txt | 7 s |
