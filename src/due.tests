@@ -1,4 +1,5 @@
-import ./audit { Facts }
+import ./generators
+import ./models { Facts }
 import ./parser
 import ./wording
 
@@ -35,7 +36,8 @@ test "only what's so after a millisecond's last event counts" {
   expect dues("{cast}; at 5 request ad a -> d; at 5 {each("cancel ad", "crash a")}") == ["0: 1 d"]
 }
 
-// The ticket's words: it lists every chain of pending requests to the process, and picks one.
+// README.md's rule for the due priority: it lists every chain of pending requests to the process,
+// and picks one.
 pub fn plain_due(script: Script, facts: Facts, id: ProcessId) -> Loan {
   var chains = List<Loan>()
   var unexplored: List<(ProcessId, List<Hop>)> = [(id, [])]
@@ -59,7 +61,7 @@ pub fn plain_due(script: Script, facts: Facts, id: ProcessId) -> Loan {
 
 fn expect_true_dues(script: Script) {
   found = histories(script)
-  for now, facts in audit.history(script) {
+  for now, facts in models.history(script) {
     for number, own in facts.own {
       if own is none { continue }
       expect found[number].entries.last_where(entry => entry.from <= now)?.value
@@ -69,6 +71,6 @@ fn expect_true_dues(script: Script) {
 }
 
 test "each running process is due what a search of every chain finds" (seed: Int) {
-  expect_true_dues(audit.crowded_script(seed))
-  expect_true_dues(audit.tangled_script(seed))
+  expect_true_dues(generators.crowded_script(seed))
+  expect_true_dues(generators.tangled_script(seed))
 }

@@ -1,4 +1,4 @@
-import ./audit
+import ./generators
 import ./loans { Hop }
 import ./parser
 import ./simulation
@@ -28,7 +28,7 @@ test excess_at {
   9, "at 5 crash b; at 5 restart b; at 5 reply bc" => (:crashed(b), 100)
 }
 
-// The ticket's words, applied to the script's events one by one.
+// README.md's rule for a high gap's cause, applied to the script's events one by one.
 pub fn plain_excess(script: Script, loan: Loan, now: Int) -> Excess {
   for hop in loan.path {
     waiter = script.request(hop.request).from
@@ -45,7 +45,7 @@ pub fn plain_excess(script: Script, loan: Loan, now: Int) -> Excess {
 }
 
 test "the cause is the same as the script's events give, throughout its window" (seed: Int) {
-  script = audit.crowded_script(seed)
+  script = generators.crowded_script(seed)
   endings = Endings.new(script)
   for timeline in simulation.run(script).timelines {
     for span in timeline.spans {

@@ -1,5 +1,6 @@
-import ./audit { Facts }
 import ./due
+import ./generators
+import ./models { Facts }
 import ./parser
 
 fn totals_of(script: Script) -> List<Totals> {
@@ -23,12 +24,12 @@ test "a process that's down is neither low nor high, and idle time costs nothing
 }
 
 test "the totals count each millisecond that a process is low or high" (seed: Int) {
-  script = audit.stormy_script(seed)
+  script = generators.stormy_script(seed)
   outcome = simulation.run(script)
   var expected = script.members.map(_ => Totals {})
-  for now, facts in audit.history(script) {
+  for now, facts in models.history(script) {
     for number, edit sums in expected {
-      ran = audit.state_at(outcome, number, now).priority() else continue
+      ran = models.state_at(outcome, number, now).priority() else continue
       level = due.plain_due(script, facts, ProcessId { number }).priority
       if ran < level { sums.low += 1 }
       if ran > level { sums.high += 1 }
@@ -38,7 +39,7 @@ test "the totals count each millisecond that a process is low or high" (seed: In
   expect totals_of(script) == expected
 }
 
-// The ticket's words, for one process in one millisecond.
+// README.md's rules for a gap, applied to one process in one millisecond.
 fn plain_finding(
   script: Script,
   outcome: Outcome,
@@ -46,7 +47,7 @@ fn plain_finding(
   id: ProcessId,
   now: Int,
 ) -> Finding? {
-  state = audit.state_at(outcome, id.number, now)
+  state = models.state_at(outcome, id.number, now)
   ran = try state.priority()
   owed = due.plain_due(script, facts, id)
   level = owed.priority
@@ -58,7 +59,7 @@ fn plain_finding(
 
   if ran == level { return none }
   hop = owed.path.first_where(hop => {
-    audit.state_at(outcome, hop.to.number, now).priority() is some(other) and other < level
+    models.state_at(outcome, hop.to.number, now).priority() is some(other) and other < level
   }) else panic("some receiver is low")
 
   word = shortfall.plain_shortfall(script, outcome.log, hop, level, now)
@@ -68,11 +69,11 @@ fn plain_finding(
 
 // `withdrawn` is only what's left when no other word fits, so this checks that it's also true.
 fn expect_withdrawal(script: Script, outcome: Outcome, id: ProcessId, level: Int, now: Int) {
-  known = audit.withdrawals_known(script, outcome, id, now)
-  expect audit.grants_arrived(outcome, id, now).any(grant => {
+  known = models.withdrawals_known(script, outcome, id, now)
+  expect models.grants_arrived(outcome, id, now).any(grant => {
     grant.loan.priority >= level
-      and now < audit.plain_expiry(script, grant.loan, grant.issued)
-      and known.any(withdrawal => audit.is_withdrawn(grant, withdrawal))
+      and now < models.plain_expiry(script, grant.loan, grant.issued)
+      and known.any(withdrawal => models.is_withdrawn(grant, withdrawal))
   })
 }
 
@@ -85,7 +86,7 @@ fn gaps_of(script: Script) -> List<List<Gap>> {
 
 fn expect_true_gaps(script: Script) {
   outcome = simulation.run(script, keeps_log: true)
-  facts = audit.history(script)
+  facts = models.history(script)
   for number, found in gaps_of(script) {
     findings = List.filled_by(script.end, now => {
       (now, plain_finding(script, outcome, facts[now], ProcessId { number }, now))
@@ -99,18 +100,18 @@ fn expect_true_gaps(script: Script) {
 }
 
 test "rule 6: the gaps are the longest runs of milliseconds with the same finding" (seed: Int) {
-  expect_true_gaps(audit.stormy_script(seed))
-  expect_true_gaps(audit.crowded_script(seed))
-  expect_true_gaps(audit.tangled_script(seed))
+  expect_true_gaps(generators.stormy_script(seed))
+  expect_true_gaps(generators.crowded_script(seed))
+  expect_true_gaps(generators.tangled_script(seed))
 }
 
 test "rule 6 holds when processes have timings of their own" (seed: Int) {
-  expect_true_gaps(audit.mixed(audit.crowded_script(seed)))
-  expect_true_gaps(audit.mixed(audit.tangled_script(seed)))
+  expect_true_gaps(generators.mixed(generators.crowded_script(seed)))
+  expect_true_gaps(generators.mixed(generators.tangled_script(seed)))
 }
 
 test "the tangled scripts do reach every cause, and long chains" {
-  found = List.filled_by(30, seed => gaps_of(audit.tangled_script(seed)).join([])).join([])
+  found = List.filled_by(30, seed => gaps_of(generators.tangled_script(seed)).join([])).join([])
   causes = found.map(gap => gap.finding.cause)
   for word in Shortfall.all {
     expect causes.any(cause => cause is :low(_, said) and said == word)
@@ -124,7 +125,7 @@ test "the tangled scripts do reach every cause, and long chains" {
 }
 
 test "rule 7: keeping the log, which the causes need, doesn't change the run" (seed: Int) {
-  script = audit.stormy_script(seed)
+  script = generators.stormy_script(seed)
   (logged, plain) = (simulation.run(script, keeps_log: true), simulation.run(script))
   expect logged.timelines == plain.timelines and logged.late_grants == plain.late_grants
   expect logged.sent == plain.sent and logged.lost == plain.lost

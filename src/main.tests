@@ -1,6 +1,6 @@
 // These tests run the real main on a simulated machine.
 import server/scenarios { CommandResult, run_command }
-import ./audit
+import ./generators
 import ./script { Timing }
 
 const chain: [u8] = embed "../examples/chain.txt"
@@ -696,7 +696,7 @@ test "a mistake in a process's timings is reported with its line" with scenarios
 test "rule 9: the same timings on every process give the same report as on the lease line" (
   seed: Int,
 ) {
-  plain = audit.stormy_script(seed)
+  plain = generators.stormy_script(seed)
   var declared = copy plain
   for edit member in declared.members { member.timing = plain.timing }
   for unused in [1, 5000] {

@@ -1,4 +1,4 @@
-import ./audit
+import ./generators
 
 test spread {
   [7], 3             => Spread { median: 7, p95: 7, worst: 7, seed: 3 }
@@ -14,7 +14,7 @@ test "the p95 of twenty runs leaves out the worst, and that of nineteen doesn't"
 }
 
 test "rule 7: each seed gives the run that it gives alone, whichever came before" (seed: Int) {
-  script = audit.crowded_script(seed)
+  script = generators.crowded_script(seed)
   dues = due.histories(script)
   alone = [6, 5, 4].map(chosen => simulation.run(Script { ..script, seed: chosen })).reversed()
   found = survey(script, SeedRange { first: 4, last: 6 })

@@ -1,5 +1,6 @@
-import ./audit
+import ./generators
 import ./loans { ProcessId, RequestId }
+import ./models
 import ./parser
 import ./simulation
 
@@ -37,7 +38,7 @@ test "of two loans in one message, the later issued counts, and not the higher" 
   expect shortfalls(9, events).ends_with("100=delayed 105=withdrawn 145=expired")
 }
 
-// The ticket's words, applied to the whole log.
+// README.md's table of a low gap's causes, applied to the whole log.
 pub fn plain_shortfall(
   script: Script,
   log: [Transmission],
@@ -54,7 +55,7 @@ pub fn plain_shortfall(
     if sent.arrives is none { return :lost }
     if sent.arrives is some(at) and at > now { return :delayed }
     latest = lent.filter(grant => grant.issued == issued)
-    if latest.all(grant => now >= audit.plain_expiry(script, grant.loan, issued)) {
+    if latest.all(grant => now >= models.plain_expiry(script, grant.loan, issued)) {
       return :expired
     }
 
@@ -86,8 +87,8 @@ fn expect_true_words(script: Script) {
 }
 
 test "the word is the same as the whole log gives, at both ends of its window" (seed: Int) {
-  expect_true_words(audit.crowded_script(seed))
-  expect_true_words(audit.mixed(audit.crowded_script(seed)))
+  expect_true_words(generators.crowded_script(seed))
+  expect_true_words(generators.mixed(generators.crowded_script(seed)))
 }
 
 test "of two loans in one message, the expiry counts only if they were issued together" {
