@@ -1,8 +1,8 @@
-import ./parser
+import ./generators { script_of }
 import ./simulation
 
 fn chart_of(lines: Str) -> Text {
-  script = parser.parse(lines.replace(";", "\n"))
+  script = script_of(lines)
   draw(script, simulation.run(script).timelines)
 }
 

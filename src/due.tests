@@ -1,11 +1,10 @@
-import ./generators
+import ./generators { script_of }
 import ./models { Facts }
-import ./parser
 import ./wording
 
 // Plays these lines, which are separated by semicolons, and lists what the first process is due.
 fn dues(lines: Str) -> List<Text> {
-  script = parser.parse(lines.replace(";", "\n"))
+  script = script_of(lines)
   var entries = copy histories(script)[0].entries
   entries.dedup_by(entry => entry.value)
   entries.map(entry => "{entry.from}: {entry.value.priority} {wording.path(script, entry.value)}")

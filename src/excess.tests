@@ -1,6 +1,5 @@
-import ./generators
+import ./generators { script_of }
 import ./loans { Hop }
-import ./parser
 import ./simulation
 
 const a = ProcessId { number: 0 }
@@ -13,7 +12,7 @@ const bc = RequestId { number: 1 }
 fn excess_at(now: Time, events: Str) -> (Excess, Time) {
   cast = "process a priority 9; process b priority 1; process c priority 1; "
     + "at 0 request ab a -> b; at 0 request bc b -> c"
-  script = parser.parse("{cast}; {events}".replace(";", "\n"))
+  script = script_of("{cast}; {events}")
   path: List<Hop> = [Hop { request: ab, to: b }, Hop { request: bc, to: c }]
   var window = Window.new(now, 100)
   cause = Endings.new(script).excess_in(edit window, Loan { origin: a, priority: 9, path })

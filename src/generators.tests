@@ -12,6 +12,10 @@ import random
 import ./parser
 import ./script { Script, Timing }
 
+// Reads a script that's written on one line, with a semicolon for each line end.
+pub fn script_of(lines: Str) -> Script { parser.parse(lines.replace(";", "\n")) }
+
+// How many processes a random script has.
 pub const population = 5
 
 // Delays of up to a lease, so that many renewals are late.

@@ -1,3 +1,5 @@
+import ./generators { script_of }
+
 const cast = "tab a hidden 1 visible 9\nprocess b priority 2\n"
 
 test "reads every kind of line" {
@@ -53,7 +55,7 @@ test "a process goes by its own timings, or else the script's, wherever those st
 }
 
 // When the run ends, given these lines, which are separated by semicolons.
-fn end_of(lines: Str) -> Time { parse(lines.replace(";", "\n")).end }
+fn end_of(lines: Str) -> Time { script_of(lines).end }
 
 test end_of {
   "lease 70 renew 9"                        => 140
@@ -69,7 +71,7 @@ expect parse("\n\nseed x") fails ScriptError {
 
 // What's wrong with these lines, which are separated by semicolons and follow the cast.
 fn mistake(lines: Str) -> Text {
-  _ = parse(cast + lines.replace(";", "\n")) catch e { return e.message }
+  _ = script_of(cast + lines) catch e { return e.message }
   "nothing"
 }
 

@@ -1,14 +1,13 @@
-import ./generators
+import ./generators { script_of }
 import ./loans { ProcessId, RequestId }
 import ./models
-import ./parser
 import ./simulation
 
 // Lists what would be said of the first request, if its receiver ran below `due` throughout.
 fn shortfalls(due: Priority, events: Str) -> Text {
   cast = "lease 50 renew 100; process b priority 0; process a priority 5; process z priority 9"
     + "; process long priority 9 lease 500 renew 400"
-  script = parser.parse("{cast}; at 0 request ab a -> b; {events}".replace(";", "\n"))
+  script = script_of("{cast}; at 0 request ab a -> b; {events}")
   lendings = Lendings.new(script, simulation.run(script, keeps_log: true).log)
   hop = Hop { request: RequestId { number: 0 }, to: ProcessId { number: 0 } }
   var found = List<(Time, Shortfall)>(), now: Time = 0

@@ -1,3 +1,4 @@
+import ./generators { script_of }
 import ./parser
 
 // Every message takes 5 ms, and a loan lasts 400 ms and is renewed every 100.
@@ -13,7 +14,7 @@ const cast = """
 // Plays these events, which are separated by semicolons, and lists when one process's priority
 // changed, as TIME=PRIORITY.
 fn priorities(name: Str, events: Str) -> Text {
-  script = parser.parse("{cast}\n{events.replace(";", "\n")}")
+  script = script_of("{cast}; {events}")
   index = script.members.find_where(member => member.name == name) else panic("no such process")
   var spans = copy run(script).timelines[index].spans
   spans.dedup_by(span => span.state.priority())
@@ -95,7 +96,7 @@ test "nor does one whose withdrawal is lost or slow, once the tab's lower priori
 test "a renewal that arrives both withdrawn and expired counts as expired" {
   delay = each(400, 420, 460)
   events = "at 0 request ab a -> b; at 100 link a -> b delay {delay}; at 101 link a -> b"
-  outcome = run(parser.parse("{cast}\n{events.replace(";", "\n")}\nat 150 cancel ab"))
+  outcome = run(script_of("{cast}; {events}; at 150 cancel ab"))
   expect outcome.expired_on_arrival == 1 and outcome.late_grants.is_empty()
 }
 
