@@ -6,7 +6,26 @@ import ./script { Timing }
 const chain: [u8] = embed "../examples/chain.txt"
 const late: [u8] = embed "../examples/late.txt"
 
-fn with_tool(scene: fn()) { scenarios.run(main, autostart: false, files: [], scene) }
+// Runs the command on a machine of its own, which has two of the examples and a file that isn't
+// text.
+pub fn result_of(arguments: Str, input: Str = "") -> CommandResult {
+  var outcome = CommandResult {}
+  scenarios.run(main, autostart: false, files: [], () => {
+    scenarios.write_file("chain.txt", chain)
+    scenarios.write_file("late.txt", late)
+    scenarios.write_file("binary", [u8(255)])
+    outcome = run_command(arguments, input: input)
+  })
+
+  outcome
+}
+
+// What the command prints. It has to succeed, with nothing on standard error.
+pub fn output_of(arguments: Str, input: Str = "") -> Text {
+  outcome = result_of(arguments, input)
+  expect outcome.exit_code == 0 and outcome.stderr == ""
+  outcome.stdout
+}
 
 test "explains a boost, its withdrawal and the late renewal" with scenarios {
   expected = """
@@ -42,10 +61,7 @@ test "explains a boost, its withdrawal and the late renewal" with scenarios {
     Seed 1: 7 messages sent, 0 lost. 0 loans expired on the way.
 
     """
-  with_tool(() => {
-    scenarios.write_file("late.txt", late)
-    expect run_command("late.txt") == CommandResult { stdout: expected }
-  })
+  expect output_of("late.txt") == expected
 }
 
 test "explains every other way for a boost to end" with scenarios {
@@ -91,9 +107,7 @@ test "explains every other way for a boost to end" with scenarios {
                      path: b -[bd]-> d
                      end:  still held, last issued at 800
     """
-  with_tool(() => {
-    expect run_command("-", input: input).stdout.contains(expected)
-  })
+  expect output_of("-", input).contains(expected)
 }
 
 test "a loan that's renewed and outranked just as it would expire isn't called expired"
@@ -113,9 +127,7 @@ test "a loan that's renewed and outranked just as it would expire isn't called e
                      end:  still valid, but no longer needed
       400..450  7  lent by b
     """
-  with_tool(() => {
-    expect run_command("-", input: input).stdout.contains(expected)
-  })
+  expect output_of("-", input).contains(expected)
 }
 
 test "explains a loan that's refused after a restart, and counts one that came too late"
@@ -140,9 +152,7 @@ test "explains a loan that's refused after a restart, and counts one that came t
     Seed 1: 6 messages sent, 0 lost. 1 loan expired on the way.
 
     """
-  with_tool(() => {
-    expect run_command("-", input: input).stdout.ends_with(expected)
-  })
+  expect output_of("-", input).ends_with(expected)
 }
 
 test "--messages lists what was sent" with scenarios {
@@ -164,30 +174,23 @@ test "--messages lists what was sent" with scenarios {
     Seed 1: 2 messages sent, 1 lost. 0 loans expired on the way.
 
     """
-  with_tool(() => {
-    expect run_command("--messages -", input: input).stdout.ends_with(expected)
-  })
+  expect output_of("--messages -", input).ends_with(expected)
 }
 
 test "--seed takes the place of the script's" with scenarios {
   cast = "network delay 1..99\nprocess a priority 5\nprocess b priority 1\nat 0 request r a -> b"
-  with_tool(() => {
-    chosen = run_command("--seed 7 -", input: "seed 3\n{cast}")
-    expect chosen == run_command("-", input: "seed 7\n{cast}")
-    expect chosen != run_command("-", input: "seed 3\n{cast}")
-  })
+  chosen = result_of("--seed 7 -", "seed 3\n{cast}")
+  expect chosen == result_of("-", "seed 7\n{cast}")
+  expect chosen != result_of("-", "seed 3\n{cast}")
 }
 
 test "a mistake in the script exits with 1, and a file that can't be read with 2" with scenarios {
-  with_tool(() => {
-    expect run_command("-", input: "\nat 5 crash gpu")
-      == CommandResult { exit_code: 1, stderr: "urgency: line 2: there's no process gpu\n" }
-    scenarios.write_file("binary", [u8(255)])
-    expect run_command("binary")
-      == CommandResult { exit_code: 1, stderr: "urgency: the script isn't UTF-8\n" }
-    expect run_command("x")
-      == CommandResult { exit_code: 2, stderr: "urgency: \"x\": no such file or folder\n" }
-  })
+  expect result_of("-", "\nat 5 crash gpu")
+    == CommandResult { exit_code: 1, stderr: "urgency: line 2: there's no process gpu\n" }
+  expect result_of("binary")
+    == CommandResult { exit_code: 1, stderr: "urgency: the script isn't UTF-8\n" }
+  expect result_of("x")
+    == CommandResult { exit_code: 2, stderr: "urgency: \"x\": no such file or folder\n" }
 }
 
 test "--seeds sums up a run for each seed, in place of the script's" with scenarios {
@@ -218,9 +221,7 @@ test "--seeds sums up a run for each seed, in place of the script's" with scenar
     messages sent: median 22, p95 22, worst 22 (seed 1)
 
     """
-  with_tool(() => {
-    expect run_command("- --seeds 1..40", input: input) == CommandResult { stdout: expected }
-  })
+  expect output_of("- --seeds 1..40", input) == expected
 }
 
 test "--seeds takes any seed from 0, and prints no commas" with scenarios {
@@ -235,10 +236,7 @@ test "--seeds takes any seed from 0, and prints no commas" with scenarios {
     messages sent: median 1200, p95 1200, worst 1200 (seed {seed})
 
     """
-  with_tool(() => {
-    expect run_command("- --seeds {seed}..{seed}", input: input)
-      == CommandResult { stdout: expected }
-  })
+  expect output_of("- --seeds {seed}..{seed}", input) == expected
 }
 
 test "--seeds refuses a bad range, and the options that are about one run" with scenarios {
@@ -260,11 +258,8 @@ test "--seeds refuses a bad range, and the options that are about one run" with 
     "1..5 --gaps",
     "1..5 --messages",
   )
-  with_tool(() => {
-    scenarios.write_file("chain.txt", chain)
-    refusal = run_command("chain.txt --seeds {rest}")
-    expect refusal.exit_code == 2 and refusal.stdout == "" and refusal.stderr.contains("--seeds")
-  })
+  refusal = result_of("chain.txt --seeds {rest}")
+  expect refusal.exit_code == 2 and refusal.stdout == "" and refusal.stderr.contains("--seeds")
 }
 
 test "--gaps lists where a priority came late or stayed on, and the totals" with scenarios {
@@ -282,10 +277,7 @@ test "--gaps lists where a priority came late or stayed on, and the totals" with
     Seed 1: 22 messages sent, 0 lost. 0 loans expired on the way.
 
     """
-  with_tool(() => {
-    scenarios.write_file("chain.txt", chain)
-    expect run_command("chain.txt --gaps") == CommandResult { stdout: expected }
-  })
+  expect output_of("chain.txt --gaps") == expected
 }
 
 test "--gaps names a loan that's lost, delayed or forgotten" with scenarios {
@@ -318,9 +310,7 @@ test "--gaps names a loan that's lost, delayed or forgotten" with scenarios {
     Seed 1: 7 messages sent, 2 lost. 0 loans expired on the way.
 
     """
-  with_tool(() => {
-    expect run_command("- --gaps", input: input) == CommandResult { stdout: expected }
-  })
+  expect output_of("- --gaps", input) == expected
 }
 
 test "--gaps names what first ended the first request that's over" with scenarios {
@@ -362,9 +352,7 @@ test "--gaps names what first ended the first request that's over" with scenario
     Seed 1: 17 messages sent, 2 lost. 0 loans expired on the way.
 
     """
-  with_tool(() => {
-    expect run_command("- --gaps", input: input) == CommandResult { stdout: expected }
-  })
+  expect output_of("- --gaps", input) == expected
 }
 
 test "--gaps names a loan that's unsent or withdrawn, in a circle of waiters" with scenarios {
@@ -402,9 +390,7 @@ test "--gaps names a loan that's unsent or withdrawn, in a circle of waiters" wi
     Seed 1: 19 messages sent, 0 lost. 0 loans expired on the way.
 
     """
-  with_tool(() => {
-    expect run_command("- --gaps", input: input) == CommandResult { stdout: expected }
-  })
+  expect output_of("- --gaps", input) == expected
 }
 
 test "--gaps breaks ties by the script's order, and takes no time over long spans" with scenarios {
@@ -447,9 +433,7 @@ test "--gaps breaks ties by the script's order, and takes no time over long span
     Seed 1: 13 messages sent, 0 lost. 0 loans expired on the way.
 
     """
-  with_tool(() => {
-    expect run_command("- --gaps", input: input) == CommandResult { stdout: expected }
-  })
+  expect output_of("- --gaps", input) == expected
 }
 
 test "--gaps leaves out an empty section, and goes with --messages and --seed" with scenarios {
@@ -474,10 +458,7 @@ test "--gaps leaves out an empty section, and goes with --messages and --seed" w
     Seed 4: 2 messages sent, 0 lost. 0 loans expired on the way.
 
     """
-  with_tool(() => {
-    expect run_command("- --gaps --messages --seed 4", input: input)
-      == CommandResult { stdout: expected }
-  })
+  expect output_of("- --gaps --messages --seed 4", input) == expected
 }
 
 test "a tab renews at its own period, and its loan lasts for its own lease" with scenarios {
@@ -519,9 +500,7 @@ test "a tab renews at its own period, and its loan lasts for its own lease" with
     Seed 1: 3 messages sent, 0 lost. 0 loans expired on the way.
 
     """
-  with_tool(() => {
-    expect run_command("- --messages", input: input) == CommandResult { stdout: expected }
-  })
+  expect output_of("- --messages", input) == expected
 }
 
 test "a short lease stays short when a process with a long one passes it on" with scenarios {
@@ -549,9 +528,7 @@ test "a short lease stays short when a process with a long one passes it on" wit
     Seed 1: 13 messages sent, 0 lost. 0 loans expired on the way.
 
     """
-  with_tool(() => {
-    expect run_command("- --gaps", input: input) == CommandResult { stdout: expected }
-  })
+  expect output_of("- --gaps", input) == expected
 }
 
 test "a long lease stays long at a process with a short one" with scenarios {
@@ -574,9 +551,7 @@ test "a long lease stays long at a process with a short one" with scenarios {
     Seed 1: 5 messages sent, 3 lost. 0 loans expired on the way.
 
     """
-  with_tool(() => {
-    expect run_command("- --gaps", input: input) == CommandResult { stdout: expected }
-  })
+  expect output_of("- --gaps", input) == expected
 }
 
 test "a loan expires on the way by its origin's lease" with scenarios {
@@ -605,9 +580,7 @@ test "a loan expires on the way by its origin's lease" with scenarios {
     Seed 1: 6 messages sent, 0 lost. 1 loan expired on the way.
 
     """
-  with_tool(() => {
-    expect run_command("- --gaps", input: input) == CommandResult { stdout: expected }
-  })
+  expect output_of("- --gaps", input) == expected
 }
 
 test "--seeds goes by a process's own timings, which outlast a restart" with scenarios {
@@ -637,9 +610,7 @@ test "--seeds goes by a process's own timings, which outlast a restart" with sce
     messages sent: median 7, p95 7, worst 7 (seed 1)
 
     """
-  with_tool(() => {
-    expect run_command("- --seeds 1..3", input: input) == CommandResult { stdout: expected }
-  })
+  expect output_of("- --seeds 1..3", input) == expected
 }
 
 test "the run ends by the longest lease that a process goes by" with scenarios {
@@ -669,9 +640,7 @@ test "the run ends by the longest lease that a process goes by" with scenarios {
     Seed 1: 4 messages sent, 0 lost. 0 loans expired on the way.
 
     """
-  with_tool(() => {
-    expect run_command("-", input: input) == CommandResult { stdout: expected }
-  })
+  expect output_of("-", input) == expected
 }
 
 test "a mistake in a process's timings is reported with its line" with scenarios {
@@ -680,17 +649,15 @@ test "a mistake in a process's timings is reported with its line" with scenarios
     tab news hidden 1 visible 9 lease 1 renew 1000000000000000
     process net priority 3 lease 0 renew 25
     """
-  with_tool(() => {
-    expect run_command("-", input: halved) == CommandResult {
-      exit_code: 1,
-      stderr: "urgency: line 2: expected lease MS renew MS, but found 'lease 120'\n",
-    }
+  expect result_of("-", halved) == CommandResult {
+    exit_code: 1,
+    stderr: "urgency: line 2: expected lease MS renew MS, but found 'lease 120'\n",
+  }
 
-    expect run_command("-", input: zero) == CommandResult {
-      exit_code: 1,
-      stderr: "urgency: line 2: expected milliseconds from 1 to 10^15, but found '0'\n",
-    }
-  })
+  expect result_of("-", zero) == CommandResult {
+    exit_code: 1,
+    stderr: "urgency: line 2: expected milliseconds from 1 to 10^15, but found '0'\n",
+  }
 }
 
 test "rule 9: the same timings on every process give the same report as on the lease line" (
@@ -720,18 +687,14 @@ test "a lone CR ends a line, and so a comment" with scenarios {
     Seed 1: 2 messages sent, 0 lost. 0 loans expired on the way.
 
     """
-  with_tool(() => {
-    expect run_command("- --gaps", input: input) == CommandResult { stdout: expected }
-  })
+  expect output_of("- --gaps", input) == expected
 }
 
 test "a mistake's line number counts each kind of line end once" with scenarios {
   input = "# mixed line ends\rprocess net priority 3\r\n\rprocess disk priority 1\nat 0 crsh net\r"
-  with_tool(() => {
-    refusal = run_command("-", input: input)
-    expect refusal.exit_code == 1 and refusal.stdout == ""
-    expect refusal.stderr.starts_with("urgency: line 5: ")
-  })
+  refusal = result_of("-", input)
+  expect refusal.exit_code == 1 and refusal.stdout == ""
+  expect refusal.stderr.starts_with("urgency: line 5: ")
 }
 
 test "a loan that arrives as its request is replied to is listed as refused" with scenarios {
@@ -765,9 +728,7 @@ test "a loan that arrives as its request is replied to is listed as refused" wit
     Seed 1: 2 messages sent, 0 lost. 0 loans expired on the way.
 
     """
-  with_tool(() => {
-    expect run_command("-", input: input) == CommandResult { stdout: expected }
-  })
+  expect output_of("-", input) == expected
 }
 
 test "so is one that arrives just ahead of its withdrawal" with scenarios {
@@ -802,9 +763,7 @@ test "so is one that arrives just ahead of its withdrawal" with scenarios {
     Seed 1: 2 messages sent, 0 lost. 0 loans expired on the way.
 
     """
-  with_tool(() => {
-    expect run_command("-", input: input) == CommandResult { stdout: expected }
-  })
+  expect output_of("-", input) == expected
 }
 
 test "a late renewal doesn't revive what a tab lent before its restart" with scenarios {
@@ -879,9 +838,7 @@ test "a late renewal doesn't revive what a tab lent before its restart" with sce
     Seed 1: 7 messages sent, 0 lost. 0 loans expired on the way.
 
     """
-  with_tool(() => {
-    expect run_command("- --messages", input: input) == CommandResult { stdout: expected }
-  })
+  expect output_of("- --messages", input) == expected
 }
 
 test "a restart withdraws a loan that came by another path, and sends nothing by itself"
@@ -917,9 +874,7 @@ test "a restart withdraws a loan that came by another path, and sends nothing by
     Seed 1: 8 messages sent, 0 lost. 0 loans expired on the way.
 
     """
-  with_tool(() => {
-    expect run_command("- --gaps", input: input) == CommandResult { stdout: expected }
-  })
+  expect output_of("- --gaps", input) == expected
 }
 
 test "a restart's withdrawal is repeated, and follows the loans that rested on it" with scenarios {
@@ -971,7 +926,5 @@ test "a restart's withdrawal is repeated, and follows the loans that rested on i
     Seed 1: 6 messages sent, 1 lost. 0 loans expired on the way.
 
     """
-  with_tool(() => {
-    expect run_command("- --gaps --messages", input: input) == CommandResult { stdout: expected }
-  })
+  expect output_of("- --gaps --messages", input) == expected
 }
