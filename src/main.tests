@@ -90,3 +90,18 @@ test "rule 9: the same timings on every process give the same report as on the l
     }
   }
 }
+
+test "a restarted process can't cancel a request from before its crash" with scenarios {
+  input = """
+    process ui priority 9
+    process net priority 1
+    at 0 request page ui -> net
+    at 10 crash ui
+    at 20 restart ui
+    at 30 cancel page
+    """
+  expect result_of("-", input) == CommandResult {
+    exit_code: 1,
+    stderr: "urgency: line 6: nobody is waiting for page any more\n",
+  }
+}

@@ -164,3 +164,122 @@ test "a restart's withdrawal is repeated, and follows the loans that rested on i
     """
   expect output_of("- --gaps --messages", input) == expected
 }
+
+test "a fall in priority takes the place of the restart that loans carry" with scenarios {
+  input = """
+    tab news hidden 2 visible 9 lease 100 renew 40
+    tab mail hidden 1 visible 9
+    process net priority 1
+    at 0 switch news
+    at 10 crash news
+    at 20 restart news
+    at 30 request page news -> net
+    at 50 switch mail
+    at 180 end
+    """
+  expected = """
+    net 30..35 ran 1 due 9 (page delayed): news -[page]-> net
+    net 50..55 ran 9 due 2 (news lowered): news -[page]-> net
+
+    news: low 0 ms, high 0 ms
+    mail: low 0 ms, high 0 ms
+    net: low 5 ms, high 5 ms
+
+    Messages
+
+       30  news to net, arrives at 35
+             withdraw: news restarted at 20
+             lend 9, issued at 30: news -[page]-> net
+       50  news to net, arrives at 55
+             withdraw: news lowered its priority at 50
+             lend 2, issued at 50: news -[page]-> net
+       90  news to net, arrives at 95
+             withdraw: news lowered its priority at 50
+             lend 2, issued at 90: news -[page]-> net
+      130  news to net, arrives at 135
+             withdraw: news lowered its priority at 50
+             lend 2, issued at 130: news -[page]-> net
+      170  news to net, arrives at 175
+             lend 2, issued at 170: news -[page]-> net
+
+    Seed 1: 5 messages sent, 0 lost. 0 loans expired on the way.
+
+    """
+  expect output_of("- --gaps --messages", input) == expected
+}
+
+// poll makes net take a step in every millisecond, which gets the old loans shelved.
+test "a restart withdraws a loan that has long gone unrenewed" with scenarios {
+  input = """
+    process sync priority 5 lease 1000 renew 900
+    process backup priority 5 lease 700 renew 900
+    process poll priority 0 lease 10 renew 1
+    process net priority 1
+    process disk priority 0
+    at 0 request tick poll -> net
+    at 0 request copy backup -> net
+    at 0 request up sync -> net
+    at 10 crash sync
+    at 10 crash backup
+    at 300 request cache net -> disk
+    at 400 restart sync
+    at 410 request again sync -> net
+    at 420 reply again
+    at 780 end
+    """
+  expected = """
+    Priorities from 0 to 780 ms (the highest in each 13 ms, × if down)
+
+      sync    █×××××××××××××××××××××××××××××██████████████████████████████
+      backup  █×××××××××××××××××××××××××××××××××××××××××××××××××××××××××××
+      poll    ▁▁▁▁▁▁▁▁▁▁▁▁▁▁▁▁▁▁▁▁▁▁▁▁▁▁▁▁▁▁▁▁▁▁▁▁▁▁▁▁▁▁▁▁▁▁▁▁▁▁▁▁▁▁▁▁▁▁▁▁
+      net     ██████████████████████████████████████████████████████▄▄▄▄▄▄
+      disk    ▁▁▁▁▁▁▁▁▁▁▁▁▁▁▁▁▁▁▁▁▁▁▁███████████████████████████████▄▄▄▄▄▄
+
+    Timelines (ms, priority, reason)
+
+    sync
+         0..10  5  its own
+       10..400  -  down
+      400..780  5  its own
+
+    backup
+        0..10  5  its own
+      10..780  -  down
+
+    poll
+      0..780  0  its own
+
+    net
+          0..5  1  its own
+        5..415  5  lent by sync
+                     path: sync -[up]-> net
+                     end:  withdrawn, as sync restarted at 400
+      415..420  5  lent by sync
+                     path: sync -[again]-> net
+                     end:  withdrawn, as request again ended at 420
+      420..700  5  lent by backup
+                     path: backup -[copy]-> net
+                     end:  expired, as no renewal came after the one issued at 0
+      700..780  1  its own
+
+    disk
+        0..305  0  its own
+      305..420  5  lent by sync
+                     path: sync -[up]-> net -[cache]-> disk
+                     end:  withdrawn, as sync restarted at 400
+      420..425  5  lent by sync
+                     path: sync -[again]-> net -[cache]-> disk
+                     end:  withdrawn, as request again ended at 420
+      425..700  5  lent by backup
+                     path: backup -[copy]-> net -[cache]-> disk
+                     end:  expired, as no renewal came after the one issued at 0
+      700..780  1  lent by net
+                     path: net -[cache]-> disk
+                     end:  still held, last issued at 700
+
+    Seed 1: 791 messages sent, 0 lost. 0 loans expired on the way.
+
+    """
+  expect output_of("-", input) == expected
+}

@@ -198,3 +198,41 @@ test "so is one that arrives just ahead of its withdrawal" with scenarios {
     """
   expect output_of("-", input) == expected
 }
+
+test "a request outlasts its receiver's crash, and its end is dated by what that process knew"
+    with scenarios {
+  input = """
+    process ui priority 9
+    process net priority 1
+    at 0 crash net
+    at 10 request page ui -> net
+    at 15 restart net
+    at 150 link ui -> net loss 100%
+    at 150 cancel page
+    at 200 reply page
+    at 240 end
+    """
+  expected = """
+    Priorities from 0 to 240 ms (the highest in each 4 ms, × if down)
+
+      ui   ████████████████████████████████████████████████████████████
+      net  ×××▁▁▁▁▁▁▁▁▁▁▁▁▁▁▁▁▁▁▁▁▁▁▁▁▁██████████████████████▁▁▁▁▁▁▁▁▁▁
+
+    Timelines (ms, priority, reason)
+
+    ui
+      0..240  9  its own
+
+    net
+         0..15  -  down
+       15..115  1  its own
+      115..200  9  lent by ui
+                     path: ui -[page]-> net
+                     end:  withdrawn, as request page ended at 200
+      200..240  1  its own
+
+    Seed 1: 3 messages sent, 1 lost. 0 loans expired on the way.
+
+    """
+  expect output_of("-", input) == expected
+}
