@@ -201,8 +201,8 @@ once in a millisecond, only a process that's down is started, and gaps are only 
 kept all of its messages.
 
 ## Speed
-Requests that have ended don't slow a run down, even if their loans are left to expire (test/ended.sh
-and test/leftover.sh). The rules force one exception: a new request has to carry a loan of each more
+Requests that have ended don't slow a run down, even if their loans are left to expire (test/ended.sh).
+The rules force one exception: a new request has to carry a loan of each more
 urgent origin that's still held, even one that has crashed unheard. An event costs no time for other
 processes' requests (test/pending.sh).
 

@@ -1,10 +1,11 @@
 #!/bin/sh
 # Runs the built program, $PROGRAM, on scripts that are larger than the other tests use.
 set -eu
+. "$(dirname "$0")/helpers.sh"
 
 expect_count() {
   found=$(grep -c -- "$2" out || true)
-  [ "$found" = "$1" ] || { echo "expected '$2' on $1 lines, but found it on $found"; exit 1; }
+  [ "$found" = "$1" ] || fail "expected '$2' on $1 lines, but found it on $found"
 }
 
 # A circle of 1,000 waiters. The tab renews for the last time at 8000, and the lease is 10000.
@@ -30,10 +31,10 @@ expect_count 19 '\.\.1300  19  lent by p19'
 expect_count 18 '\.\.2000  18  lent by p18'
 
 # 100,000 requests in turn, each of which gets its own boost and explanation.
-awk 'BEGIN {
-  print "process a priority 9\nprocess b priority 1"
-  for (i = 0; i < 100000; i++) print "at " i * 20 " request r" i " a -> b\nat " i * 20 + 10 " reply r" i
-}' | "$PROGRAM" - > out
+{
+  printf 'process a priority 9\nprocess b priority 1\n'
+  repeat 'request r%d a -> b; reply r%d' 0 99999 0 20 10
+} | "$PROGRAM" - > out
 expect_count 100000 'withdrawn, as request'
 
 # A busy minute: a tab asks net for something every 10 ms, and net asks the disk, which takes half a
@@ -47,31 +48,35 @@ awk 'BEGIN {
     if (i >= 50) print "at " i * 10 + 4 " reply file" i - 50 "\nat " i * 10 + 6 " reply page" i - 50
   }
 }' > busy
-timeout 20 "$PROGRAM" busy > out || { echo "the busy minute failed, or took over 20 s"; exit 1; }
+within 20 "the busy minute" busy > out
 expect_count 1 ' 60496\.\.100496  3  its own'
 expect_count 1 ' 60494\.\.100496  2  its own'
 
-# 50,000 pairs of processes, each with a lease of its own. Every lender crashes after its first loan.
-awk 'BEGIN {
-  for (i = 0; i < 50000; i++) {
-    print "process a" i " priority 9 lease " 100 + i " renew 50"
-    print "process b" i " priority 1 lease " 50000 - i " renew 1"
-  }
-  for (i = 0; i < 50000; i++) print "at " i " request r" i " a" i " -> b" i "\nat " i + 1 " crash a" i
-}' > pairs
-timeout 20 "$PROGRAM" pairs > out || { echo "the pairs failed, or took over 20 s"; exit 1; }
-awk '$3 == "lent" { i = substr($5, 2); right += $1 == (i + 5) ".." (i + 100 + i) }
-  END { exit right != 50000 }' out ||
-  { echo "a pair's boost didn't last for its lender's lease"; exit 1; }
+# check_pairs WHAT COUNT STAGGER [LONGEST]
+# Plays COUNT pairs of processes, and then the events on standard input. In those, lender a<N> makes
+# its request at N * STAGGER, and crashes before it renews. Its boost has to last for its own lease,
+# which is 100 + N. Given LONGEST, borrower b<N> has a lease of its own too, which is LONGEST - N.
+check_pairs() {
+  awk -v count="$2" -v longest="${4:-0}" 'BEGIN {
+    for (i = 0; i < count; i++) {
+      print "process a" i " priority 9 lease " 100 + i " renew 50"
+      print "process b" i " priority 1" (longest ? " lease " longest - i " renew 1" : "")
+    }
+  }' > pairs
+  cat >> pairs
+  within 20 "$1" pairs > out
+  awk -v count="$2" -v stagger="$3" '
+    $3 == "lent" { i = substr($5, 2); at = i * stagger; right += $1 == (at + 5) ".." (at + 100 + i) }
+    END { exit right != count }' out ||
+    fail "among $1, a boost didn't last for its lender's lease"
+}
 
-# Twice as many pairs, whose requests are all pending when the lenders crash together.
-awk 'BEGIN {
-  for (i = 0; i < 100000; i++) {
-    print "process a" i " priority 9 lease " 100 + i " renew 50\nprocess b" i " priority 1"
-  }
-  for (i = 0; i < 100000; i++) print "at 0 request r" i " a" i " -> b" i
-  for (i = 0; i < 100000; i++) print "at 10 crash a" i
-}' > together
-timeout 20 "$PROGRAM" together > out || { echo "the crashes failed, or took over 20 s"; exit 1; }
-awk '$3 == "lent" && $1 == "5.." (100 + substr($5, 2)) { right++ } END { exit right != 100000 }' out ||
-  { echo "a boost didn't last for the lease of a lender that crashed with the others"; exit 1; }
+# 50,000 pairs, each of whose lenders crashes just after its first loan.
+repeat 'request r%d a%d -> b%d; crash a%d' 0 49999 0 1 1 |
+  check_pairs "the pairs that crash in turn" 50000 1 50000
+
+# Twice as many pairs, whose requests are all pending when the lenders crash.
+{
+  repeat 'request r%d a%d -> b%d' 0 99999 0 0
+  repeat 'crash a%d' 0 99999 10 0
+} | check_pairs "the pairs that crash together" 100000 0

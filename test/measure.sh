@@ -1,8 +1,7 @@
 #!/bin/sh
 # Runs --gaps and --seeds of the built program, $PROGRAM, on large inputs.
 set -eu
-
-fail() { echo "$1"; exit 1; }
+. "$(dirname "$0")/helpers.sh"
 
 # Ten minutes of 50 tabs and 50,000 requests, on a lossy network. The tabs wait on net, and net on
 # the disk. Twenty requests are pending at a time.
@@ -17,8 +16,8 @@ awk 'BEGIN {
   }
   print "at 600000 end"
 }' > tabs
-timeout 30 "$PROGRAM" tabs --gaps --seed 7 > gaps || fail "--gaps failed, or took over 30 s"
-timeout 30 "$PROGRAM" tabs --seeds 7..7 > seeds || fail "--seeds failed, or took over 30 s"
+within 30 "--gaps" tabs --gaps --seed 7 > gaps
+within 30 "--seeds" tabs --seeds 7..7 > seeds
 "$PROGRAM" tabs --seed 7 > plain
 [ "$(tail -n 1 gaps)" = "$(tail -n 1 plain)" ] || fail "--gaps changed the run"
 
@@ -40,10 +39,10 @@ awk 'BEGIN {
   print "at 0 request r a -> b"
   for (i = 0; i < 50000; i++) print "at " i * 12 " switch " (i % 2 ? "z" : "a")
 }' > renewals
-timeout 30 "$PROGRAM" renewals --gaps > gaps || fail "the renewals failed, or took over 30 s"
+within 30 "the renewals" renewals --gaps > gaps
 grep -qx 'b: low 125000 ms, high 125000 ms' gaps || fail "the renewals have the wrong totals"
 
 # As many seeds as are allowed. The delay is 1 in half of the runs, 2 in the rest.
 printf 'network delay 1..2\nprocess a priority 5\nprocess b priority 1\nat 0 request r a -> b\n' |
-  timeout 30 "$PROGRAM" - --seeds 1..100000 > seeds || fail "100,000 seeds failed, or took over 30 s"
+  within 30 "100,000 seeds" - --seeds 1..100000 > seeds
 grep -q '^b low: median [12], p95 2, worst 2 ' seeds || fail "100,000 seeds have the wrong spread"
