@@ -15,7 +15,7 @@ fn excess_at(now: Time, events: Str) -> (Excess, Time) {
   script = script_of("{cast}; {events}")
   path: List<Hop> = [Hop { request: ab, to: b }, Hop { request: bc, to: c }]
   var window = Window.new(now, 100)
-  cause = Endings.new(script).excess_in(edit window, Loan { origin: a, priority: 9, path })
+  cause = RequestEnds.new(script).excess_in(edit window, Loan { origin: a, priority: 9, path })
   (cause, window.to)
 }
 
@@ -45,12 +45,12 @@ pub fn plain_excess(script: Script, loan: Loan, now: Int) -> Excess {
 
 test "the cause is the same as the script's events give, throughout its window" (seed: Int) {
   script = generators.crowded_script(seed)
-  endings = Endings.new(script)
+  request_ends = RequestEnds.new(script)
   for timeline in simulation.run(script).timelines {
     for span in timeline.spans {
       :boosted(boost) = span.state else continue
       var window = Window.new(span.from, script.end)
-      cause = endings.excess_in(edit window, boost.loan)
+      cause = request_ends.excess_in(edit window, boost.loan)
       for now in window.from..window.to { expect cause == plain_excess(script, boost.loan, now) }
     }
   }

@@ -1,5 +1,5 @@
 // Compares what a process ran at with what it was due. It only reads a run that has finished.
-import ./excess { Endings, Excess }
+import ./excess { RequestEnds, Excess }
 import ./history { History }
 import ./loans { Loan, Priority, ProcessId, RequestId, Time }
 import ./script { Script }
@@ -56,7 +56,7 @@ pub data Gap { from: Time, to: Time, finding: Finding }
 pub type Evidence {
   timelines: [Timeline],
   dues: [History<Loan>],
-  endings: Endings,
+  request_ends: RequestEnds,
   lendings: Lendings,
   end: Time,
 }
@@ -67,7 +67,7 @@ pub fn Evidence.new(script: Script, outcome: Outcome, dues: [History<Loan>]) -> 
   Evidence {
     timelines: outcome.timelines,
     dues,
-    endings: Endings.new(script),
+    request_ends: RequestEnds.new(script),
     lendings: Lendings.new(script, outcome.log),
     end: script.end,
   }
@@ -103,7 +103,7 @@ spec fn Evidence.is_true(self, id: ProcessId, now: Int, finding: Finding) -> Boo
         and state is :boosted(boost)
         and finding.loan == boost.loan
         and finding.cause is :high(excess)
-        and @endings.excess_at(now, boost.loan) == excess
+        and @request_ends.excess_at(now, boost.loan) == excess
     }
 }
 
@@ -158,7 +158,12 @@ fn Evidence.finding_in(self, edit window: Window, id: ProcessId) -> Finding? {
   }
 
   :boosted(boost) = state else panic("a process is due at least its own priority")
-  Finding { ran, due, cause: :high(@endings.excess_in(edit window, boost.loan)), loan: boost.loan }
+  Finding {
+    ran,
+    due,
+    cause: :high(@request_ends.excess_in(edit window, boost.loan)),
+    loan: boost.loan,
+  }
 }
 
 // Finds the first request that the due priority hasn't got through.
