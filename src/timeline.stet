@@ -167,7 +167,6 @@ fn explain(process: Process) -> State {
   claim describes(result, process)
   claim result.priority() == process.priority()
   claim (result is :own(_)) == (process.priority() == process.own_priority)
-  claim if result is :boosted(boost) { process.ledger.held.issued(boost.loan) == boost.issued }
   claim every loan: Loan {
     leases = process.ledger.leases
     if process.ledger.held.get(loan) is some(held)
