@@ -6,7 +6,7 @@ import ./generators {
 }
 import ./loans { Grant, Loan, ProcessId }
 import ./models {
-  assured_priorities, facts_at, grants_arrived, history, ideal_priorities, is_withdrawn,
+  assured_priorities, facts_at, grants_arrived, history, ideal_priorities, is_from, is_withdrawn,
   plain_expiry, state_at, switches_of, true_withdrawals, valid_grants, withdrawals_known,
 }
 import ./script { Event, Script, Timing }
@@ -91,8 +91,8 @@ fn expect_no_outdated_boosts(script: Script) {
       origin = boost.loan.origin
       for newer in grants_arrived(outcome, ProcessId { number }, now) {
         if newer.loan.origin != origin or newer.issued <= boost.issued { continue }
-        expect not real.any(fall => {
-          fall.basis == :priority_of(origin) and boost.issued < fall.at <= newer.issued
+        expect not real.any(withdrawal => {
+          is_from(withdrawal, origin) and boost.issued < withdrawal.at <= newer.issued
         })
       }
     }
@@ -112,14 +112,14 @@ test "for a lease after a restart, each of the origin's loans carries one withdr
   seed: Int,
 ) {
   for script in [mixed(stormy_script(seed)), mixed(tangled_script(seed))] {
-    restarts = true_withdrawals(script).filter(each => each.is_restart)
+    restarts = true_withdrawals(script).filter(each => each.reason is :restarted(_))
     for sent in simulation.run(script, keeps_log: true).log {
       for grant in sent.message.grants {
-        basis = loans.Basis.priority_of(grant.loan.origin)
-        carried = sent.message.withdrawals.filter(each => each.basis == basis)
+        origin = grant.loan.origin
+        carried = sent.message.withdrawals.filter(each => is_from(each, origin))
         expect carried.size <= 1
         for restart in restarts {
-          if restart.basis != basis or grant.issued < restart.at { continue }
+          if restart.reason != :restarted(origin) or grant.issued < restart.at { continue }
           if sent.sent >= plain_expiry(script, grant.loan, restart.at) { continue }
           expect carried is [latest] and latest.at >= restart.at
         }

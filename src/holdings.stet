@@ -45,23 +45,21 @@ pub fn Holdings.put(edit self, loan: Loan, issued: Time, expires: Time) {
 // Drops the loans that a withdrawal covers, and returns all that rested on its basis.
 pub fn Holdings.withdraw(edit self, withdrawal: Withdrawal) -> List<Loan> {
   claim every loan: Loan {
-    if (old self).get(loan) is some(held) and loan.rests_on(withdrawal.basis) {
+    if (old self).get(loan) is some(held) and loan.rests_on(withdrawal.basis()) {
       result.has(loan) and @get(loan) == if held.issued < withdrawal.at { none } else { held }
     } else {
       @get(loan) == (old self).get(loan)
     }
   }
 
-  var resting = @shelf.resting_on(withdrawal.basis)
+  basis = withdrawal.basis()
+  var resting = @shelf.resting_on(basis)
   for loan, _ in @recent {
     invariant every seen: Loan {
-      @get(seen) is none
-        or _rest.has(seen)
-        or not seen.rests_on(withdrawal.basis)
-        or resting.has(seen)
+      @get(seen) is none or _rest.has(seen) or not seen.rests_on(basis) or resting.has(seen)
     }
 
-    if loan.rests_on(withdrawal.basis) { resting.push(loan) }
+    if loan.rests_on(basis) { resting.push(loan) }
   }
 
   for index, loan in resting {

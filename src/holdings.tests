@@ -1,4 +1,4 @@
-import ./loans { Basis, Grant, Hop, RequestId }
+import ./loans { Basis, Grant, Hop, Reason, RequestId }
 
 // So few values that loans often repeat and tie.
 type Few = Int where 0 <= it <= 2
@@ -56,14 +56,14 @@ test "each answer is the one that a search of every loan gives" (changes: List<C
         }
       }
       :withdraw(is_request, number, at) => {
-        basis: Basis = if is_request {
-          :request(RequestId { number })
+        (reason, basis) = if is_request {
+          (Reason.request_ended(RequestId { number }), Basis.request(RequestId { number }))
         } else {
-          :priority_of(ProcessId { number })
+          (Reason.lowered(ProcessId { number }), Basis.priority_of(ProcessId { number }))
         }
 
         resting = plain.map(grant => grant.loan).filter(loan => loan.rests_on(basis))
-        expect Set.of(held.withdraw(Withdrawal { basis, at })) == Set.of(resting)
+        expect Set.of(held.withdraw(Withdrawal { reason, at })) == Set.of(resting)
         plain.retain(grant => grant.issued >= at or not resting.has(grant.loan))
       }
       :advance(now) => {

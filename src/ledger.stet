@@ -58,9 +58,9 @@ pub type Ledger {
   }
 
   // It makes up no withdrawal, and forgets one only when all that it covers has expired.
-  claim every basis, latest in @withdrawn { latest.basis == basis and @heard.has(latest) }
+  claim every basis, latest in @withdrawn { latest.basis() == basis and @heard.has(latest) }
   claim every withdrawal in @heard {
-    (@withdrawn.get(withdrawal.basis) is some(latest) and latest.at >= withdrawal.at)
+    (@withdrawn.get(withdrawal.basis()) is some(latest) and latest.at >= withdrawal.at)
       or withdrawal.at + @leases.longest <= @now
   }
 
@@ -72,10 +72,15 @@ pub spec fn Ledger.is_valid(self, loan: Loan, issued: Int) -> Bool {
 }
 
 pub spec fn takes_back(withdrawal: Withdrawal, loan: Loan, issued: Int) -> Bool {
-  issued < withdrawal.at and match withdrawal.basis {
-    :priority_of(process) => loan.origin == process
-    :request(request) => any hop in loan.path { hop.request == request }
+  issued < withdrawal.at and match withdrawal.reason {
+    :lowered(process) | :restarted(process) => loan.origin == process
+    :request_ended(request) => any hop in loan.path { hop.request == request }
   }
+}
+
+// Says that it's the origin's own withdrawal, for a fall in its priority or for its restart.
+pub spec fn is_by_origin(withdrawal: Withdrawal, origin: ProcessId) -> Bool {
+  withdrawal.reason == :lowered(origin) or withdrawal.reason == :restarted(origin)
 }
 
 // Says that the flaw is a true reason to refuse the grant.
@@ -163,12 +168,12 @@ pub fn Ledger.withdrawals_of(self, loan: Loan, issued: Time) -> List<Withdrawal>
 }
 
 // The origin's latest fall in priority or restart, unless all that it covers has expired.
-pub fn Ledger.recent_fall(self, origin: ProcessId) -> Withdrawal? {
-  claim if result is some(fall) { @heard.has(fall) and fall.basis == :priority_of(origin) }
-  claim every fall in @heard {
-    fall.basis != :priority_of(origin)
-      or @now >= fall.at + @leases.of(origin)
-      or (result is some(latest) and latest.at >= fall.at)
+pub fn Ledger.recent_withdrawal_by(self, origin: ProcessId) -> Withdrawal? {
+  claim if result is some(latest) { @heard.has(latest) and is_by_origin(latest, origin) }
+  claim every withdrawal in @heard {
+    not is_by_origin(withdrawal, origin)
+      or @now >= withdrawal.at + @leases.of(origin)
+      or (result is some(latest) and latest.at >= withdrawal.at)
   }
 
   @withdrawal_after(@now - @leases.of(origin), :priority_of(origin))
@@ -176,7 +181,7 @@ pub fn Ledger.recent_fall(self, origin: ProcessId) -> Withdrawal? {
 
 pub fn Ledger.knows_end_of(self, basis: Basis) -> Bool {
   claim result or every withdrawal in @heard {
-    withdrawal.basis != basis or withdrawal.at + @leases.longest <= @now
+    withdrawal.basis() != basis or withdrawal.at + @leases.longest <= @now
   }
 
   @withdrawn.has(basis)
@@ -216,10 +221,11 @@ pub fn Ledger.withdraw(edit self, withdrawal: Withdrawal) {
     heard: @heard,
   })
 
-  is_known = @withdrawn.get(withdrawal.basis) is some(latest) and latest.at >= withdrawal.at
+  basis = withdrawal.basis()
+  is_known = @withdrawn.get(basis) is some(latest) and latest.at >= withdrawal.at
   if not is_known {
     @changes.doubt(@held.withdraw(withdrawal))
-    @withdrawn[withdrawal.basis] = withdrawal
+    @withdrawn[basis] = withdrawal
   }
 
   @heard = proof_only(@heard + [withdrawal])

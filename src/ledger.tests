@@ -9,7 +9,7 @@ fn grant(priority: Priority, issued: Time, requests: [Size]) -> Grant {
 }
 
 fn ended(number: Size, at: Time) -> Withdrawal {
-  Withdrawal { basis: :request(RequestId { number }), at }
+  Withdrawal { reason: :request_ended(RequestId { number }), at }
 }
 
 test "the priority is the highest of its own and its loans" {
@@ -35,7 +35,7 @@ test "a loan lasts one lease from its latest renewal, in whatever order they com
 }
 
 test "a late renewal is refused at any time, even by another path" {
-  withdrawal = each(ended(1, 20), Withdrawal { basis: :priority_of(tab), at: 20 })
+  withdrawal = each(ended(1, 20), Withdrawal { reason: :lowered(tab), at: 20 })
   var ledger = Ledger.new(Leases.new([100]), 0)
   ledger.advance(20)
   expect ledger.receive(grant(7, 0, [1, 2])) is none
@@ -49,7 +49,7 @@ test "a late withdrawal leaves a newer loan alone" {
   var ledger = Ledger.new(Leases.new([100]), 0)
   ledger.advance(30)
   expect ledger.receive(grant(7, 20, [1])) is none
-  ledger.withdraw(Withdrawal { basis: :priority_of(tab), at: 20 })
+  ledger.withdraw(Withdrawal { reason: :lowered(tab), at: 20 })
   expect ledger.priority(2) == 7
 }
 

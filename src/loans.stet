@@ -26,15 +26,20 @@ pub data Grant { loan: Loan, issued: Time }
 // Something that a loan rests on: its origin's priority, or one of the requests on its path.
 pub type Basis = priority_of(ProcessId) | request(RequestId)
 
-// Says that a basis ended at a time, and so takes back all that was issued on it before then. It
-// names the cause and not the loans, so that it also stops renewals that are still on their way,
-// by any path.
-pub data Withdrawal {
-  basis: Basis,
-  at: Time,
+// Why loans are taken back. In the last two cases, it's their origin that takes them back.
+pub type Reason = request_ended(RequestId) | lowered(ProcessId) | restarted(ProcessId)
 
-  // A restart ends an origin's priority just as a fall does, so the later one stands for both.
-  is_restart: Bool = false,
+// Says that a basis ended at a time, and so takes back all that was issued on it before then. It
+// names the reason and not the loans, so that it also stops renewals that are still on their way,
+// by any path.
+pub data Withdrawal { reason: Reason, at: Time }
+
+// A fall in priority and a restart end the same basis, so the later of them stands for both.
+pub fn Withdrawal.basis(self) -> Basis {
+  match @reason {
+    :request_ended(request) => :request(request)
+    :lowered(origin) | :restarted(origin) => :priority_of(origin)
+  }
 }
 
 pub fn Loan.rests_on(self, basis: Basis) -> Bool {
@@ -59,7 +64,7 @@ pub fn Loan.extended(self, hop: Hop) -> Loan {
 }
 
 pub fn Withdrawal.covers(self, loan: Loan, issued: Time) -> Bool {
-  issued < @at and loan.rests_on(@basis)
+  issued < @at and loan.rests_on(@basis())
 }
 
 pub fn has_expired(issued: Time, lease: Period, now: Time) -> Bool { now - issued >= lease }

@@ -67,11 +67,11 @@ pub fn true_withdrawals(script: Script) -> List<Withdrawal> {
   var found = List<Withdrawal>(), visible: ProcessId? = none
   for event in script.events {
     if event.action is :reply(id) | :cancel(id) {
-      found.push(Withdrawal { basis: :request(id), at: event.at })
+      found.push(Withdrawal { reason: :request_ended(id), at: event.at })
     }
 
     if event.action is :restart(id) {
-      found.push(Withdrawal { basis: :priority_of(id), at: event.at, is_restart: true })
+      found.push(Withdrawal { reason: :restarted(id), at: event.at })
     }
 
     if event.action is :switch(shown) and visible != shown {
@@ -81,7 +81,7 @@ pub fn true_withdrawals(script: Script) -> List<Withdrawal> {
         is_lowered = (id == visible and tab.priority < when_visible)
           or (id == shown and when_visible < tab.priority)
         if is_lowered {
-          found.push(Withdrawal { basis: :priority_of(id), at: event.at })
+          found.push(Withdrawal { reason: :lowered(id), at: event.at })
         }
       }
 
@@ -135,10 +135,15 @@ pub fn plain_expiry(script: Script, loan: Loan, issued: Int) -> Int {
   issued + (script.members[loan.origin.number].timing?.lease else script.timing.lease)
 }
 
+// Says whether it's this origin's fall in priority or its restart.
+pub fn is_from(withdrawal: Withdrawal, origin: ProcessId) -> Bool {
+  withdrawal.reason is :lowered(id) | :restarted(id) and id == origin
+}
+
 pub fn is_withdrawn(grant: Grant, withdrawal: Withdrawal) -> Bool {
-  bases = grant.loan.path.map(hop => loans.Basis.request(hop.request))
   grant.issued < withdrawal.at
-    and (bases.has(withdrawal.basis) or withdrawal.basis == :priority_of(grant.loan.origin))
+    and (is_from(withdrawal, grant.loan.origin)
+      or grant.loan.path.any(hop => withdrawal.reason == :request_ended(hop.request)))
 }
 
 pub fn state_at(outcome: Outcome, number: Int, now: Int) -> State {
@@ -162,7 +167,7 @@ pub fn withdrawals_known(
 
   for event in script.events {
     if event.at <= now and event.action is :reply(request) and script.request(request).to == id {
-      known.push(Withdrawal { basis: :request(request), at: event.at })
+      known.push(Withdrawal { reason: :request_ended(request), at: event.at })
     }
   }
 

@@ -4,7 +4,7 @@ part wait
 
 import ./backlog { Backlog, stands_in }
 import ./holdings { Holdings }
-import ./ledger { Flaw, Ledger, takes_back }
+import ./ledger { Flaw, Ledger, is_by_origin, takes_back }
 import ./leases { Leases }
 import ./loans {
   Grant, Hop, Loan, Period, Priority, ProcessId, RequestId, Time, Withdrawal, has_expired,
@@ -140,11 +140,9 @@ spec fn priority_after(before: Priority, inputs: [Input]) -> Priority {
 spec fn news_in(input: Input, id: ProcessId, own: Priority, now: Time) -> [Withdrawal] {
   match input {
     :message(message) => message.withdrawals
-    :request_ended(request) => [Withdrawal { basis: :request(request), at: now }]
-    :priority_changed(priority) if priority < own => [
-      Withdrawal { basis: :priority_of(id), at: now },
-    ]
-    :restarted => [Withdrawal { basis: :priority_of(id), at: now, is_restart: true }]
+    :request_ended(request) => [Withdrawal { reason: :request_ended(request), at: now }]
+    :priority_changed(priority) if priority < own => [Withdrawal { reason: :lowered(id), at: now }]
+    :restarted => [Withdrawal { reason: :restarted(id), at: now }]
     :request_sent(_) | :priority_changed(_) => []
   }
 }
@@ -184,15 +182,15 @@ spec fn Process.may_send(self, message: Message) -> Bool {
     and every withdrawal in message.withdrawals { @ledger.heard.has(withdrawal) }
 }
 
-// Says that whoever gets a loan in this message also learns of each fall in its origin's priority
-// that the sender has heard of, or of a later one, unless all that it covers has expired. A restart
-// counts as a fall.
-spec fn tells_of_falls(message: Message, ledger: Ledger) -> Bool {
+// Says that whoever gets a loan in this message also learns of each withdrawal by its origin that
+// the sender has heard of, or of a later one, unless all that it covers has expired.
+spec fn carries_origins_withdrawals(message: Message, ledger: Ledger) -> Bool {
   every grant in message.grants {
-    every fall in ledger.heard {
-      fall.basis != :priority_of(grant.loan.origin)
-        or ledger.now >= fall.at + ledger.leases.of(grant.loan.origin)
-        or any told in message.withdrawals { told.basis == fall.basis and told.at >= fall.at }
+    origin = grant.loan.origin
+    every known in ledger.heard {
+      not is_by_origin(known, origin)
+        or ledger.now >= known.at + ledger.leases.of(origin)
+        or any told in message.withdrawals { is_by_origin(told, origin) and told.at >= known.at }
     }
   }
 }
@@ -261,8 +259,8 @@ pub fn Process.step(edit self, now: Time, inputs: [Input]) -> Output {
     }
   }
 
-  // No loan gets ahead of the news that its origin lowered its priority or restarted.
-  claim every message in result.messages { tells_of_falls(message, @ledger) }
+  // No loan gets ahead of word that its origin lowered its priority or restarted.
+  claim every message in result.messages { carries_origins_withdrawals(message, @ledger) }
 
   since = @ledger.now
   @last_step = now
@@ -346,7 +344,7 @@ fn Process.handle(edit self, input: Input) {
     :request_ended(request) => @end_request(request)
     :priority_changed(priority) => @change_priority(priority)
     :restarted => {
-      @ledger.withdraw(Withdrawal { basis: :priority_of(@id), at: @ledger.now, is_restart: true })
+      @ledger.withdraw(Withdrawal { reason: :restarted(@id), at: @ledger.now })
     }
   }
 }
@@ -374,7 +372,7 @@ fn Process.receive(edit self, grants: [Grant]) -> List<Refusal> {
 
 // Either end of a request may know that it's over: the one that waited, or the one that replied.
 fn Process.end_request(edit self, request: RequestId) {
-  @ledger.withdraw(Withdrawal { basis: :request(request), at: @ledger.now })
+  @ledger.withdraw(Withdrawal { reason: :request_ended(request), at: @ledger.now })
   for edit wait in @waits {
     if wait.hop.request == request { wait.is_over = true }
   }
@@ -383,7 +381,7 @@ fn Process.end_request(edit self, request: RequestId) {
 fn Process.change_priority(edit self, priority: Priority) {
   now = @ledger.now
   if priority < @own_priority {
-    @ledger.withdraw(Withdrawal { basis: :priority_of(@id), at: now })
+    @ledger.withdraw(Withdrawal { reason: :lowered(@id), at: now })
   }
 
   @own_priority = priority
@@ -410,7 +408,7 @@ fn Process.lend(edit self, since: Time) -> List<Message> {
   claim @sent == old @sent + result
   claim every hop: Hop { @is_waiting(hop) == (old self).is_waiting(hop) }
   claim every message in result { @can_back(message) and @may_send(message) }
-  claim every message in result { tells_of_falls(message, @ledger) }
+  claim every message in result { carries_origins_withdrawals(message, @ledger) }
   claim every wait in @waits { @ledger.now < wait.renew_at and @has_passed_all_on(wait.hop) }
   claim if (old self).is_due_to_renew() {
     every wait in @waits { wait.renew_at == @ledger.now + @renewal }

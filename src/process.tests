@@ -16,7 +16,7 @@ fn from_tab(issued: Time, path: [Hop]) -> Grant {
 }
 
 fn ended(number: Size, at: Time) -> Withdrawal {
-  Withdrawal { basis: :request(RequestId { number }), at }
+  Withdrawal { reason: :request_ended(RequestId { number }), at }
 }
 
 fn lending(to: ProcessId, grant: Grant) -> Message {
@@ -49,7 +49,7 @@ test "a waiter lends its priority at once, renews it, and withdraws it when the 
 test "lowering its priority withdraws the old loan and lends the new one" {
   var process = started(tab, 9)
   _ = process.step(0, [:request_sent(hop(1, net))])
-  withdrawal = Withdrawal { basis: :priority_of(tab), at: 30 }
+  withdrawal = Withdrawal { reason: :lowered(tab), at: 30 }
   lower = Grant { loan: Loan { origin: tab, priority: 2, path: [hop(1, net)] }, issued: 30 }
   expect process.step(30, [:priority_changed(2)]).messages
     == [Message { to: net, withdrawals: [withdrawal], grants: [lower] }]
@@ -98,7 +98,7 @@ test "it wakes to drop a loan that isn't renewed" {
 
 test "a fall in priority goes with an origin's loans for as long as that origin's lease" {
   var process = net_waiting_on(disk)
-  fall = Withdrawal { basis: :priority_of(tab), at: 30 }
+  fall = Withdrawal { reason: :lowered(tab), at: 30 }
   _ = process.step(35, [:message(withdrawing(net, fall))])
   now = each(429, 430)
   sent = process.step(now, [:message(lending(net, from_tab(420, [hop(1, net)])))]).messages
@@ -118,7 +118,7 @@ test "a restart sends nothing, and goes with the process's loans until a fall ta
   var process = started(tab, 9)
   expect process.step(0, [:restarted]).messages.is_empty()
   expect process.step(5, [:request_sent(hop(1, net))]).messages[0].withdrawals
-    == [Withdrawal { basis: :priority_of(tab), at: 0, is_restart: true }]
+    == [Withdrawal { reason: :restarted(tab), at: 0 }]
   expect process.step(30, [:priority_changed(2)]).messages[0].withdrawals
-    == [Withdrawal { basis: :priority_of(tab), at: 30 }]
+    == [Withdrawal { reason: :lowered(tab), at: 30 }]
 }

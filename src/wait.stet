@@ -136,7 +136,7 @@ spec fn Wait.has_renewed(self, sent: [Message], own: Loan, renewal: Period) -> B
 }
 
 spec fn has_ended(ledger: Ledger, request: RequestId) -> Bool {
-  any withdrawal in ledger.heard { withdrawal.basis == :request(request) }
+  any withdrawal in ledger.heard { withdrawal.reason == :request_ended(request) }
 }
 
 spec fn has_run_out(ledger: Ledger, grant: Grant) -> Bool {
@@ -160,7 +160,7 @@ spec fn settles(message: Message, grant: Grant) -> Bool {
 spec fn is_dated_after_its_request(ledger: Ledger, grant: Grant) -> Bool {
   last = grant.loan.path.last() else return false
   any withdrawal in ledger.heard {
-    withdrawal.basis == :request(last.request) and withdrawal.at <= grant.issued
+    withdrawal.reason == :request_ended(last.request) and withdrawal.at <= grant.issued
   }
 }
 
@@ -247,7 +247,7 @@ fn Wait.update(
   claim not @is_over or @has_none_withdrawn(ledger)
   claim every grant in result.grants { @tracks(result.to, grant) or settles(result, grant) }
 
-  claim tells_of_falls(result, ledger)
+  claim carries_origins_withdrawals(result, ledger)
 
   if not @has_caught_up(own.loan.priority) { @floor = own.loan.priority }
   withdrawals = @take_back(ledger, doubts)
@@ -293,14 +293,14 @@ fn Wait.update(
     }
   }
 
-  with_falls(Message { to: @hop.to, withdrawals, grants }, ledger)
+  with_origins_withdrawals(Message { to: @hop.to, withdrawals, grants }, ledger)
 }
 
 // The first word of a fall in priority may be lost or slow, and a restart sends none, so the
 // origin's later loans carry the latest of them. Otherwise a late renewal of the old priority could
 // be taken after one of the new.
-fn with_falls(take message: Message, ledger: Ledger) -> Message {
-  claim tells_of_falls(result, ledger)
+fn with_origins_withdrawals(take message: Message, ledger: Ledger) -> Message {
+  claim carries_origins_withdrawals(result, ledger)
   claim result.to == (old message).to and result.grants == (old message).grants
   claim every withdrawal in (old message).withdrawals { result.withdrawals.has(withdrawal) }
   claim every withdrawal in result.withdrawals {
@@ -310,8 +310,8 @@ fn with_falls(take message: Message, ledger: Ledger) -> Message {
   // Each grant has a different origin, so only the withdrawals that were there at first can repeat.
   count = message.withdrawals.size
   for grant in message.grants {
-    fall = ledger.recent_fall(grant.loan.origin) else continue
-    if not message.withdrawals[..count].has(fall) { message.withdrawals.push(fall) }
+    latest = ledger.recent_withdrawal_by(grant.loan.origin) else continue
+    if not message.withdrawals[..count].has(latest) { message.withdrawals.push(latest) }
   }
 
   message

@@ -14,10 +14,10 @@ pub fn path(script: Script, loan: Loan) -> Text {
 }
 
 pub fn withdrawal(script: Script, notice: Withdrawal) -> Text {
-  match notice.basis {
-    :priority_of(id) if notice.is_restart => "{script.member(id).name} restarted at {notice.at}"
-    :priority_of(id) => "{script.member(id).name} lowered its priority at {notice.at}"
-    :request(id) => "request {script.request(id).name} ended at {notice.at}"
+  match notice.reason {
+    :restarted(id) => "{script.member(id).name} restarted at {notice.at}"
+    :lowered(id) => "{script.member(id).name} lowered its priority at {notice.at}"
+    :request_ended(id) => "request {script.request(id).name} ended at {notice.at}"
   }
 }
 
