@@ -42,7 +42,7 @@ test "the stormy scripts do reach late renewals, long paths and every way for a 
   spans = outcomes.flat_map(outcome => outcome.timelines.flat_map(timeline => timeline.spans))
   boosts = spans.filter_map(span => if span.state is :boosted(boost) { boost } else { none })
   endings = boosts.map(boost => boost.ending)
-  expect boosts.any(boost => boost.loan.path.size >= 3)
+  expect boosts.any(boost => boost.grant.loan.path.size >= 3)
   expect endings.has(each(:still_held, :outranked, :crashed, :lapsed(:expired)))
   expect endings.any(ending => ending is :lapsed(:withdrawn(_)))
 }
@@ -53,7 +53,7 @@ fn expect_real_chains(script: Script) {
   for now in 0..script.end {
     for number in 0..population {
       :boosted(boost) = state_at(outcome, number, now) else continue
-      loan = boost.loan
+      loan = boost.grant.loan
       lease = plain_expiry(script, loan, 0)
       var at = max(now - lease + 1, 0), holder = loan.origin
       while at < now and facts[at].own[holder.number] != loan.priority { at += 1 }
@@ -88,11 +88,11 @@ fn expect_no_outdated_boosts(script: Script) {
   for now in 0..script.end {
     for number in 0..population {
       :boosted(boost) = state_at(outcome, number, now) else continue
-      origin = boost.loan.origin
+      origin = boost.grant.loan.origin
       for newer in grants_arrived(outcome, ProcessId { number }, now) {
-        if newer.loan.origin != origin or newer.issued <= boost.issued { continue }
+        if newer.loan.origin != origin or newer.issued <= boost.grant.issued { continue }
         expect not real.any(withdrawal => {
-          is_from(withdrawal, origin) and boost.issued < withdrawal.at <= newer.issued
+          is_from(withdrawal, origin) and boost.grant.issued < withdrawal.at <= newer.issued
         })
       }
     }
@@ -216,24 +216,25 @@ fn expect_true_ending(script: Script, outcome: Outcome, id: ProcessId, boost: Bo
   expect (boost.ending is :still_held) == (to == script.end)
   expect (boost.ending is :crashed) == script.events.has(Event { at: to, action: :crash(id) })
 
-  is_still_valid = valid_grants(script, outcome, id, to).any(grant => grant.loan == boost.loan)
+  Grant { loan, issued } = boost.grant
+  is_still_valid = valid_grants(script, outcome, id, to).any(grant => grant.loan == loan)
   match boost.ending {
     :still_held | :crashed => {}
     :outranked => {
       expect is_still_valid
       expect match state_at(outcome, id.number, to) {
-        :own(priority) => priority >= boost.loan.priority
-        :boosted(next) => next.loan.priority > boost.loan.priority
+        :own(priority) => priority >= loan.priority
+        :boosted(next) => next.grant.loan.priority > loan.priority
         :down => false
       }
     }
     :lapsed(flaw) => {
       expect not is_still_valid
       expect match flaw {
-        :expired => to == plain_expiry(script, boost.loan, boost.issued)
+        :expired => to == plain_expiry(script, loan, issued)
           and not grants_arrived(outcome, id, to)
-            .any(grant => { grant.loan == boost.loan and grant.issued > boost.issued })
-        :withdrawn(cause) => is_withdrawn(Grant { loan: boost.loan, issued: boost.issued }, cause)
+            .any(grant => grant.loan == loan and grant.issued > issued)
+        :withdrawn(cause) => is_withdrawn(boost.grant, cause)
           and withdrawals_known(script, outcome, id, to).has(cause)
           and true_withdrawals(script).has(cause)
         :older_than_process => false
@@ -250,28 +251,23 @@ fn expect_true_boosts(script: Script) {
       to = timeline.spans.get(index + 1)?.from else script.end
       expect span.from < to
       :boosted(boost) = span.state else continue
+      Grant { loan, issued } = boost.grant
 
       // The loan that it names was valid throughout, and the time is that of its last renewal.
       for now in span.from..to {
-        renewals = valid_grants(script, outcome, id, now).filter(grant => grant.loan == boost.loan)
+        renewals = valid_grants(script, outcome, id, now).filter(grant => grant.loan == loan)
         latest = renewals.map(grant => grant.issued).max()
         expect latest is not none
-        if now == to - 1 { expect latest == boost.issued }
+        if now == to - 1 { expect latest == issued }
       }
 
       // At that time the origin had the priority, was waiting, and did send the loan.
-      first = Grant {
-        loan: Loan { ..boost.loan, path: [boost.loan.path[0]] },
-        issued: boost.issued,
-      }
-
-      facts = facts_at(script, boost.issued)
-      expect facts.own[boost.loan.origin.number] == boost.loan.priority
-      expect facts.pending.has(boost.loan.path[0].request.number)
+      first = Grant { loan: Loan { ..loan, path: [loan.path[0]] }, issued }
+      facts = facts_at(script, issued)
+      expect facts.own[loan.origin.number] == loan.priority
+      expect facts.pending.has(loan.path[0].request.number)
       expect outcome.log.any(sent => {
-        sent.from == boost.loan.origin
-          and sent.sent == boost.issued
-          and sent.message.grants.has(first)
+        sent.from == loan.origin and sent.sent == issued and sent.message.grants.has(first)
       })
 
       expect_true_ending(script, outcome, id, boost, to)

@@ -50,8 +50,10 @@ test "the cause is the same as the script's events give, throughout its window" 
     for span in timeline.spans {
       :boosted(boost) = span.state else continue
       var window = Window.new(span.from, script.end)
-      cause = request_ends.excess_in(edit window, boost.loan)
-      for now in window.from..window.to { expect cause == plain_excess(script, boost.loan, now) }
+      cause = request_ends.excess_in(edit window, boost.grant.loan)
+      for now in window.from..window.to {
+        expect cause == plain_excess(script, boost.grant.loan, now)
+      }
     }
   }
 }

@@ -101,9 +101,9 @@ spec fn Evidence.is_true(self, id: ProcessId, now: Int, finding: Finding) -> Boo
     } else {
       finding.ran > finding.due
         and state is :boosted(boost)
-        and finding.loan == boost.loan
+        and finding.loan == boost.grant.loan
         and finding.cause is :high(excess)
-        and @request_ends.excess_at(now, boost.loan) == excess
+        and @request_ends.excess_at(now, boost.grant.loan) == excess
     }
 }
 
@@ -161,8 +161,8 @@ fn Evidence.finding_in(self, edit window: Window, id: ProcessId) -> Finding? {
   Finding {
     ran,
     due,
-    cause: :high(@request_ends.excess_in(edit window, boost.loan)),
-    loan: boost.loan,
+    cause: :high(@request_ends.excess_in(edit window, boost.grant.loan)),
+    loan: boost.grant.loan,
   }
 }
 

@@ -52,9 +52,9 @@ fn plain_finding(
   owed = due.plain_due(script, facts, id)
   level = owed.priority
   if state is :boosted(boost) and ran > level {
-    cause = excess.plain_excess(script, boost.loan, now)
+    cause = excess.plain_excess(script, boost.grant.loan, now)
     if cause is :lowered(origin) { expect facts.own[origin.number] is some(own) and own < ran }
-    return Finding { ran, due: level, cause: :high(cause), loan: boost.loan }
+    return Finding { ran, due: level, cause: :high(cause), loan: boost.grant.loan }
   }
 
   if ran == level { return none }

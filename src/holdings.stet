@@ -1,7 +1,7 @@
 // The loans that one process holds. Most are soon renewed or dropped, and it's quickest to search
 // those one by one. But a request that ends unheard leaves its loans here until they expire, and
 // they can pile up, so a loan that goes unrenewed is moved to a shelf, which is indexed.
-import ./loans { Loan, Priority, ProcessId, Time, Withdrawal }
+import ./loans { Grant, Loan, Priority, ProcessId, Time, Withdrawal }
 import ./shelf { HeldLoan, Holding, Shelf }
 
 // Indexing a loan costs about as much as searching it in this many steps.
@@ -27,10 +27,11 @@ pub fn Holdings.get(self, loan: Loan) -> Holding? { @recent.get(loan) else @shel
 pub fn Holdings.issued(self, loan: Loan) -> Time? { @get(loan)?.issued }
 
 // Adds a loan, or renews it.
-pub fn Holdings.put(edit self, loan: Loan, issued: Time, expires: Time) {
-  claim @get(loan) is some(held) and held.issued == issued and held.expires == expires
-  claim every other: Loan { other == loan or @get(other) == (old self).get(other) }
+pub fn Holdings.put(edit self, grant: Grant, expires: Time) {
+  claim @get(grant.loan) is some(held) and held.issued == grant.issued and held.expires == expires
+  claim every other: Loan { other == grant.loan or @get(other) == (old self).get(other) }
 
+  Grant { loan, issued } = grant
   if edit @recent.get(loan) is some(held) {
     held = Holding { ..held, issued, expires }
     return
@@ -66,14 +67,17 @@ pub fn Holdings.withdraw(edit self, withdrawal: Withdrawal) -> List<Loan> {
     invariant every each: Loan {
       if (old self).get(each) is some(held)
           and resting[..index].has(each)
-          and withdrawal.covers(each, held.issued) {
+          and held.issued < withdrawal.at
+          and each.rests_on(basis) {
         @get(each) is none
       } else {
         @get(each) == (old self).get(each)
       }
     }
 
-    if @issued(loan) is some(issued) and withdrawal.covers(loan, issued) { @remove(loan) }
+    if @issued(loan) is some(issued) and issued < withdrawal.at and loan.rests_on(basis) {
+      @remove(loan)
+    }
   }
 
   resting

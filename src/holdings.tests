@@ -1,4 +1,4 @@
-import ./loans { Basis, Grant, Hop, Reason, RequestId }
+import ./loans { Basis, Hop, Reason, RequestId }
 
 // So few values that loans often repeat and tie.
 type Few = Int where 0 <= it <= 2
@@ -48,7 +48,7 @@ test "each answer is the one that a search of every loan gives" (changes: List<C
     match change {
       :put(arrivals) => for (sketch, issued) in arrivals {
         grant = Grant { loan: sketch.loan(), issued }
-        held.put(grant.loan, issued, expiry(grant))
+        held.put(grant, expiry(grant))
         if edit plain.first_where(each => each.loan == grant.loan) is some(renewed) {
           renewed.issued = issued
         } else {

@@ -1,5 +1,5 @@
 // How long each origin's loans last. Like the clock, it's the same for all of the processes.
-import ./loans { Loan, Period, ProcessId, Time }
+import ./loans { Grant, Period, ProcessId, Time }
 
 pub type Leases {
   pub readonly longest: Period,
@@ -27,4 +27,4 @@ pub fn Leases.of(self, origin: ProcessId) -> Period {
 }
 
 // The first millisecond in which a grant is no longer good, whoever holds it.
-pub fn Leases.expiry(self, loan: Loan, issued: Time) -> Time { issued + @of(loan.origin) }
+pub fn Leases.expiry(self, grant: Grant) -> Time { grant.issued + @of(grant.loan.origin) }

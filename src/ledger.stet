@@ -44,15 +44,16 @@ pub type Ledger {
   // It holds only valid grants that it has received.
   claim every loan: Loan {
     if @held.get(loan) is some(held) {
-      @received.has(Grant { loan, issued: held.issued })
-        and @is_valid(loan, held.issued)
+      grant = Grant { loan, issued: held.issued }
+      @received.has(grant)
+        and @is_valid(grant)
         and held.expires == held.issued + @leases.of(loan.origin)
     }
   }
 
   // It holds every valid grant that it has received, or a later renewal of the same loan.
   claim every grant in @received {
-    if @is_valid(grant.loan, grant.issued) {
+    if @is_valid(grant) {
       @held.issued(grant.loan) is some(issued) and issued >= grant.issued
     }
   }
@@ -65,16 +66,16 @@ pub type Ledger {
   }
 
 // What "valid" means, given everything that the process has heard since it started.
-pub spec fn Ledger.is_valid(self, loan: Loan, issued: Int) -> Bool {
-  @started <= issued
-    and @now < issued + @leases.of(loan.origin)
-    and every withdrawal in @heard { not takes_back(withdrawal, loan, issued) }
+pub spec fn Ledger.is_valid(self, grant: Grant) -> Bool {
+  @started <= grant.issued
+    and @now < grant.issued + @leases.of(grant.loan.origin)
+    and every withdrawal in @heard { not takes_back(withdrawal, grant) }
 }
 
-pub spec fn takes_back(withdrawal: Withdrawal, loan: Loan, issued: Int) -> Bool {
-  issued < withdrawal.at and match withdrawal.reason {
-    :lowered(process) | :restarted(process) => loan.origin == process
-    :request_ended(request) => any hop in loan.path { hop.request == request }
+pub spec fn takes_back(withdrawal: Withdrawal, grant: Grant) -> Bool {
+  grant.issued < withdrawal.at and match withdrawal.reason {
+    :lowered(process) | :restarted(process) => grant.loan.origin == process
+    :request_ended(request) => any hop in grant.loan.path { hop.request == request }
   }
 }
 
@@ -84,23 +85,25 @@ pub spec fn is_by_origin(withdrawal: Withdrawal, origin: ProcessId) -> Bool {
 }
 
 // Says that the flaw is a true reason to refuse the grant.
-pub spec fn Ledger.has_flaw(self, loan: Loan, issued: Int, flaw: Flaw) -> Bool {
+pub spec fn Ledger.has_flaw(self, grant: Grant, flaw: Flaw) -> Bool {
   match flaw {
-    :withdrawn(withdrawal) => @heard.has(withdrawal) and takes_back(withdrawal, loan, issued)
-    :expired => @now >= issued + @leases.of(loan.origin)
-    :older_than_process => issued < @started
+    :withdrawn(withdrawal) => @heard.has(withdrawal) and takes_back(withdrawal, grant)
+    :expired => @now >= grant.issued + @leases.of(grant.loan.origin)
+    :older_than_process => grant.issued < @started
   }
 }
 
 // Says that if the grant has been withdrawn, the changes show it.
-pub spec fn Ledger.hides_no_end(self, loan: Loan, issued: Int) -> Bool {
-  @is_valid(loan, issued) or @now >= issued + @leases.of(loan.origin) or @changes.doubted.has(loan)
+pub spec fn Ledger.hides_no_end(self, grant: Grant) -> Bool {
+  @is_valid(grant)
+    or @now >= grant.issued + @leases.of(grant.loan.origin)
+    or @changes.doubted.has(grant.loan)
 }
 
 // Says that the changes have all that they had before, and all that has happened since.
 pub spec fn Ledger.has_noted_changes(self, before: Ledger) -> Bool {
   every grant in before.received {
-    if before.hides_no_end(grant.loan, grant.issued) { @hides_no_end(grant.loan, grant.issued) }
+    if before.hides_no_end(grant) { @hides_no_end(grant) }
   }
     and every loan: Loan {
       @changes.origins.has(loan.origin)
@@ -120,45 +123,43 @@ pub fn Ledger.new(leases: Leases, now: Time) -> Ledger {
 pub fn Ledger.priority(self, own: Priority) -> Priority {
   claim result >= own
   claim every grant in @received {
-    if @is_valid(grant.loan, grant.issued) { result >= grant.loan.priority }
+    if @is_valid(grant) { result >= grant.loan.priority }
   }
 
-  claim result == own or any grant in @received {
-    @is_valid(grant.loan, grant.issued) and result == grant.loan.priority
-  }
+  claim result == own
+    or any grant in @received { @is_valid(grant) and result == grant.loan.priority }
 
   max(own, @held.strongest()?.loan.priority else own)
 }
 
 // Returns none if the grant is valid. Of several withdrawals, it names the earliest.
-pub fn Ledger.flaw(self, loan: Loan, issued: Time) -> Flaw? {
-  claim (result is none) == @is_valid(loan, issued)
-  claim if result is some(flaw) { @has_flaw(loan, issued, flaw) }
+pub fn Ledger.flaw(self, grant: Grant) -> Flaw? {
+  claim (result is none) == @is_valid(grant)
+  claim if result is some(flaw) { @has_flaw(grant, flaw) }
 
-  if @withdrawals_of(loan, issued).min_by(each => each.at) is some(withdrawal) {
+  if @withdrawals_of(grant).min_by(each => each.at) is some(withdrawal) {
     return :withdrawn(withdrawal)
   }
 
-  if has_expired(issued, @leases.of(loan.origin), @now) { return :expired }
+  if has_expired(grant.issued, @leases.of(grant.loan.origin), @now) { return :expired }
 
   // A crash loses the withdrawals that were heard, and any of them could have covered this.
-  if issued < @started { return :older_than_process }
+  if grant.issued < @started { return :older_than_process }
   none
 }
 
 // The withdrawals that cover a grant. It looks up only what the loan rests on, since a busy process
 // remembers far more.
-pub fn Ledger.withdrawals_of(self, loan: Loan, issued: Time) -> List<Withdrawal> {
-  claim every withdrawal in result {
-    @heard.has(withdrawal) and takes_back(withdrawal, loan, issued)
-  }
+pub fn Ledger.withdrawals_of(self, grant: Grant) -> List<Withdrawal> {
+  claim every withdrawal in result { @heard.has(withdrawal) and takes_back(withdrawal, grant) }
 
   claim result.size > 0
-    or @now >= issued + @leases.of(loan.origin)
-    or every withdrawal in @heard { not takes_back(withdrawal, loan, issued) }
+    or @now >= grant.issued + @leases.of(grant.loan.origin)
+    or every withdrawal in @heard { not takes_back(withdrawal, grant) }
 
   if @withdrawn.is_empty() { return [] }
   var found = List<Withdrawal>()
+  Grant { loan, issued } = grant
   if @withdrawal_after(issued, :priority_of(loan.origin)) is some(cause) { found.push(cause) }
   for hop in loan.path {
     if @withdrawal_after(issued, :request(hop.request)) is some(cause) { found.push(cause) }
@@ -197,12 +198,12 @@ pub fn Ledger.receive(edit self, grant: Grant) -> Flaw? {
   claim @has_noted_changes(old self)
   claim @received == old @received + [grant]
   claim identical(self, Ledger { ..old self, held: @held, changes: @changes, received: @received })
-  claim (result is none) == @is_valid(grant.loan, grant.issued)
+  claim (result is none) == @is_valid(grant)
 
-  flaw = @flaw(grant.loan, grant.issued)
+  flaw = @flaw(grant)
   is_stale = @held.issued(grant.loan) is some(issued) and issued >= grant.issued
   if flaw is none and not is_stale {
-    @held.put(grant.loan, grant.issued, @leases.expiry(grant.loan, grant.issued))
+    @held.put(grant, @leases.expiry(grant))
     @changes.origins.add(grant.loan.origin)
   }
 
@@ -268,7 +269,7 @@ pub fn Ledger.forget_changes(edit self) {
 pub proof fn withdrawn_loans_stay_dead(ledger: Ledger, withdrawal: Withdrawal, own: Priority) {
   require ledger.heard.has(withdrawal) or withdrawal.at <= ledger.started
   require every grant in ledger.received {
-    grant.loan.priority <= own or takes_back(withdrawal, grant.loan, grant.issued)
+    grant.loan.priority <= own or takes_back(withdrawal, grant)
   }
 
   claim ledger.priority(own) == own

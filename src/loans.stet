@@ -63,8 +63,4 @@ pub fn Loan.extended(self, hop: Hop) -> Loan {
   Loan { ..self, path }
 }
 
-pub fn Withdrawal.covers(self, loan: Loan, issued: Time) -> Bool {
-  issued < @at and loan.rests_on(@basis())
-}
-
 pub fn has_expired(issued: Time, lease: Period, now: Time) -> Bool { now - issued >= lease }

@@ -83,7 +83,7 @@ pub fn Process.new(
 
 // Says that `level` is the highest of the process's own priority and its valid loans.
 pub spec fn Process.should_run_at(self, level: Int) -> Bool {
-  valid = @ledger.received.filter(grant => @ledger.is_valid(grant.loan, grant.issued))
+  valid = @ledger.received.filter(grant => @ledger.is_valid(grant))
   level >= @own_priority
     and every grant in valid { level >= grant.loan.priority }
     and (level == @own_priority or any grant in valid { level == grant.loan.priority })
@@ -116,7 +116,7 @@ spec fn Process.may_lend(self, source: Grant) -> Bool {
     and source.loan.priority == @own_priority
     and source.loan.path.size == 0
     and source.issued == @ledger.now
-  is_own or (@ledger.received.has(source) and @ledger.is_valid(source.loan, source.issued))
+  is_own or (@ledger.received.has(source) and @ledger.is_valid(source))
 }
 
 spec fn Process.can_back(self, message: Message) -> Bool {
@@ -223,13 +223,10 @@ pub fn Process.step(edit self, now: Time, inputs: [Input]) -> Output {
 
   // Each grant that arrived is valid or is refused, and each refusal has a true reason.
   claim every grant in inputs.flat_map(grants_in) {
-    @ledger.is_valid(grant.loan, grant.issued)
-      or any refusal in result.refusals { refusal.grant == grant }
+    @ledger.is_valid(grant) or any refusal in result.refusals { refusal.grant == grant }
   }
 
-  claim every refusal in result.refusals {
-    @ledger.has_flaw(refusal.grant.loan, refusal.grant.issued, refusal.flaw)
-  }
+  claim every refusal in result.refusals { @ledger.has_flaw(refusal.grant, refusal.flaw) }
 
   // Passing a loan on never makes it last longer or raises it, and never closes a circle.
   claim every message in result.messages { @can_back(message) and @may_send(message) }
@@ -255,7 +252,7 @@ pub fn Process.step(edit self, now: Time, inputs: [Input]) -> Output {
   // A withdrawal follows the loans that rested on it.
   claim every message in old @sent {
     every grant in message.grants {
-      @ledger.is_valid(grant.loan, grant.issued) or is_settled(@sent, @ledger, message.to, grant)
+      @ledger.is_valid(grant) or is_settled(@sent, @ledger, message.to, grant)
     }
   }
 
@@ -277,8 +274,7 @@ pub fn Process.step(edit self, now: Time, inputs: [Input]) -> Output {
   var refusals = List<Refusal>()
   for index, input in inputs {
     invariant every grant in inputs[..index].flat_map(grants_in) {
-      @ledger.is_valid(grant.loan, grant.issued)
-        or any refusal in refusals { refusal.grant == grant }
+      @ledger.is_valid(grant) or any refusal in refusals { refusal.grant == grant }
     }
 
     if input is :message(message) { refusals.append(@receive(message.grants)) }
@@ -351,12 +347,10 @@ fn Process.handle(edit self, input: Input) {
 
 fn Process.receive(edit self, grants: [Grant]) -> List<Refusal> {
   claim every grant in grants {
-    @ledger.is_valid(grant.loan, grant.issued) or any refusal in result { refusal.grant == grant }
+    @ledger.is_valid(grant) or any refusal in result { refusal.grant == grant }
   }
 
-  claim every refusal in result {
-    @ledger.has_flaw(refusal.grant.loan, refusal.grant.issued, refusal.flaw)
-  }
+  claim every refusal in result { @ledger.has_flaw(refusal.grant, refusal.flaw) }
 
   claim @has_same_id_and_clock(old self)
   claim identical(self, Process { ..old self, ledger: @ledger })
@@ -416,7 +410,7 @@ fn Process.lend(edit self, since: Time) -> List<Message> {
 
   claim every message in old @sent {
     every grant in message.grants {
-      @ledger.is_valid(grant.loan, grant.issued) or is_settled(@sent, @ledger, message.to, grant)
+      @ledger.is_valid(grant) or is_settled(@sent, @ledger, message.to, grant)
     }
   }
 
@@ -483,7 +477,7 @@ fn Process.lend(edit self, since: Time) -> List<Message> {
     invariant every done in @waits[..index] { not done.is_over or done.has_none_withdrawn(@ledger) }
     invariant every sent in old @sent {
       every grant in sent.grants {
-        @ledger.is_valid(grant.loan, grant.issued)
+        @ledger.is_valid(grant)
           or is_settled(@sent, @ledger, sent.to, grant)
           or any later in index..@waits.size { @waits[later].tracks(sent.to, grant) }
       }

@@ -27,8 +27,12 @@ fn timeline_table(script: Script, timeline: Timeline) -> Text {
       :down => rows.push([period, "-", "down"])
       :own(priority) => rows.push([period, "{priority}", "its own"])
       :boosted(boost) => {
-        rows.push([period, "{boost.loan.priority}", "lent by {lender(script, boost.loan)}"])
-        rows.push(["", "", "  path: {wording.path(script, boost.loan)}"])
+        rows.push([
+          period,
+          "{boost.grant.loan.priority}",
+          "lent by {lender(script, boost.grant.loan)}",
+        ])
+        rows.push(["", "", "  path: {wording.path(script, boost.grant.loan)}"])
         rows.push(["", "", "  end:  {ending(script, boost)}"])
       }
     }
@@ -44,8 +48,8 @@ fn lender(script: Script, loan: Loan) -> Text {
 
 fn ending(script: Script, boost: Boost) -> Text {
   match boost.ending {
-    :still_held => "still held, last issued at {boost.issued}"
-    :lapsed(:expired) => "expired, as no renewal came after the one issued at {boost.issued}"
+    :still_held => "still held, last issued at {boost.grant.issued}"
+    :lapsed(:expired) => "expired, as no renewal came after the one issued at {boost.grant.issued}"
     :lapsed(flaw) => wording.flaw(script, flaw)
     :outranked => "still valid, but no longer needed"
     :crashed => "lost in the crash"

@@ -27,7 +27,7 @@ pub fn Lendings.new(script: Script, log: [Transmission]) -> Lendings {
       lending = Lending {
         sent: transmission.sent,
         issued: grant.issued,
-        expires: leases.expiry(grant.loan, grant.issued),
+        expires: leases.expiry(grant),
         arrives: transmission.arrives,
       }
 

@@ -2,7 +2,7 @@
 // each process learns only of its own events and the messages that reach it.
 import ./agenda { Agenda, Slot }
 import ./leases { Leases }
-import ./loans { Grant, Hop, Loan, Priority, ProcessId, Time }
+import ./loans { Grant, Hop, Priority, ProcessId, Time }
 import ./network { Link, Network }
 import ./process { Input, Message, Process, Refusal, grants_in }
 import ./script { Action, Script }
@@ -103,18 +103,19 @@ spec fn Simulation.will_wake_all(self) -> Bool {
   every id: ProcessId { @will_wake(id) }
 }
 
-spec fn Outcome.issued(self, loan: Loan, at: Time) -> Bool {
-  @renewals.has(Renewal { origin: loan.origin, priority: loan.priority, at })
+spec fn Outcome.issued(self, grant: Grant) -> Bool {
+  loan = grant.loan
+  @renewals.has(Renewal { origin: loan.origin, priority: loan.priority, at: grant.issued })
 }
 
 spec fn Outcome.issued_all(self, grants: [Grant]) -> Bool {
-  every grant in grants { @issued(grant.loan, grant.issued) }
+  every grant in grants { @issued(grant) }
 }
 
 pub spec fn Outcome.names_only_issued_loans(self) -> Bool {
   every timeline in @timelines {
     every span in timeline.spans {
-      if span.state is :boosted(boost) { @issued(boost.loan, boost.issued) }
+      if span.state is :boosted(boost) { @issued(boost.grant) }
     }
   }
 }
@@ -202,7 +203,7 @@ fn Simulation.step(edit self, id: ProcessId, inputs: [Input]) {
   for message in take output.messages { @send(id, message) }
   for refusal in output.refusals {
     // It may have been withdrawn too, but how long that's remembered shouldn't show in the report.
-    if @now >= @leases.expiry(refusal.grant.loan, refusal.grant.issued) {
+    if @now >= @leases.expiry(refusal.grant) {
       @outcome.expired_on_arrival += 1
     } else {
       @outcome.late_grants.push(LateGrant { at: @now, process: id, refusal })

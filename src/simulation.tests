@@ -131,7 +131,7 @@ test "of equal loans, the timeline names the last to expire, and not the last is
     at 500 end
     """)
   [_, span] = run(script).timelines[0].spans else panic("one boost lasts to the end")
-  expect span.from == 15 and span.state is :boosted(boost) and boost.loan.origin.number == 1
+  expect span.from == 15 and span.state is :boosted(boost) and boost.grant.loan.origin.number == 1
 }
 
 test "a late renewal with a long lease is still refused after the holder's own lease" {

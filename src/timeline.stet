@@ -1,7 +1,7 @@
 // Watches one process, and records what priority it ran at and why.
 import ./leases { Leases }
 import ./ledger { Flaw, Ledger }
-import ./loans { Loan, Priority, Time }
+import ./loans { Grant, Loan, Priority, Time }
 import ./process { Process }
 import ./window { Window }
 
@@ -11,8 +11,8 @@ pub type Ending =
   | outranked  // The loan was still valid, but another, or the process's own priority, took over.
   | crashed
 
-// `issued` is the latest renewal that reached the process during the boost.
-pub data Boost { loan: Loan, issued: Time, ending: Ending = :still_held }
+// The grant is the latest renewal that reached the process during the boost.
+pub data Boost { grant: Grant, ending: Ending = :still_held }
 
 pub type State = down | own(Priority) | boosted(Boost)
 
@@ -50,7 +50,7 @@ pub fn State.priority(self) -> Priority? {
   match self {
     :down => none
     :own(priority) => priority
-    :boosted(boost) => boost.loan.priority
+    :boosted(boost) => boost.grant.loan.priority
   }
 }
 
@@ -60,20 +60,20 @@ pub spec fn describes(state: State, process: Process) -> Bool {
   match state {
     :down => false
     :own(priority) => priority == process.own_priority and process.should_run_at(priority)
-    :boosted(boost) => boost.loan.priority > process.own_priority
-      and process.should_run_at(boost.loan.priority)
-      and process.ledger.held.issued(boost.loan) == boost.issued
+    :boosted(boost) => boost.grant.loan.priority > process.own_priority
+      and process.should_run_at(boost.grant.loan.priority)
+      and process.ledger.held.issued(boost.grant.loan) == boost.grant.issued
       and boost.ending is :still_held
   }
 }
 
 spec fn has_true_ending(boost: Boost, process: Process) -> Bool {
   match boost.ending {
-    :lapsed(flaw) => process.ledger.has_flaw(boost.loan, boost.issued, flaw)
-      and process.ledger.held.get(boost.loan) is none
-    :outranked => process.ledger.held.get(boost.loan) is not none
-      and (process.own_priority >= boost.loan.priority or any other: Loan {
-        process.ledger.held.get(other) is not none and other.priority > boost.loan.priority
+    :lapsed(flaw) => process.ledger.has_flaw(boost.grant, flaw)
+      and process.ledger.held.get(boost.grant.loan) is none
+    :outranked => process.ledger.held.get(boost.grant.loan) is not none
+      and (process.own_priority >= boost.grant.loan.priority or any other: Loan {
+        process.ledger.held.get(other) is not none and other.priority > boost.grant.loan.priority
       })
     :still_held | :crashed => false
   }
@@ -82,7 +82,7 @@ spec fn has_true_ending(boost: Boost, process: Process) -> Bool {
 // Says that the two are the same, apart from a boost's latest renewal and its ending.
 spec fn is_same_span(one: Span, other: Span) -> Bool {
   one.from == other.from and match one.state {
-    :boosted(boost) => other.state is :boosted(same) and same.loan == boost.loan
+    :boosted(boost) => other.state is :boosted(same) and same.grant.loan == boost.grant.loan
     :down | :own(_) => one.state == other.state
   }
 }
@@ -103,7 +103,8 @@ pub spec fn Timeline.carries_on(self, before: Timeline, now: Int) -> Bool {
 pub spec fn Timeline.ends_boosts_in_time(self, leases: Leases, end: Int) -> Bool {
   every index, span in @spans {
     if span.state is :boosted(boost) {
-      (@spans.get(index + 1)?.from else end) <= boost.issued + leases.of(boost.loan.origin)
+      (@spans.get(index + 1)?.from else end)
+        <= boost.grant.issued + leases.of(boost.grant.loan.origin)
     }
   }
 }
@@ -119,7 +120,7 @@ pub fn Timeline.record(edit self, process: Process) {
   // A boost that ends here keeps its time of issue, and gets a true reason.
   claim if (old @spans).last()?.state is some(:boosted(was)) and @spans.size > old @spans.size {
     @spans[old @spans.size - 1].state is :boosted(boost)
-      and boost.issued == was.issued
+      and boost.grant.issued == was.grant.issued
       and has_true_ending(boost, process)
   }
 
@@ -129,9 +130,9 @@ pub fn Timeline.record(edit self, process: Process) {
   if edit @spans.last() is some(span) and edit span.state is :boosted(boost) {
     // Equal loans don't take turns: the one that's named stays until it ends.
     if is_boosted
-        and boost.loan.priority == priority
-        and ledger.held.issued(boost.loan) is some(issued) {
-      boost.issued = issued
+        and boost.grant.loan.priority == priority
+        and ledger.held.issued(boost.grant.loan) is some(issued) {
+      boost.grant.issued = issued
       return
     }
 
@@ -158,8 +159,8 @@ pub fn Timeline.record_crash(edit self, now: Time) {
 
 // A loan that's renewed just as its last grant lapses hasn't lapsed.
 fn ending(ledger: Ledger, boost: Boost) -> Ending {
-  if ledger.held.get(boost.loan) is not none { return :outranked }
-  :lapsed(ledger.flaw(boost.loan, boost.issued) else panic("a valid loan is held"))
+  if ledger.held.get(boost.grant.loan) is not none { return :outranked }
+  :lapsed(ledger.flaw(boost.grant) else panic("a valid loan is held"))
 }
 
 // Among equal loans, it names the one that will last longest.
@@ -171,8 +172,9 @@ fn explain(process: Process) -> State {
     leases = process.ledger.leases
     if process.ledger.held.get(loan) is some(held)
         and result is :boosted(boost)
-        and loan.priority == boost.loan.priority {
-      held.issued + leases.of(loan.origin) <= boost.issued + leases.of(boost.loan.origin)
+        and loan.priority == boost.grant.loan.priority {
+      held.issued + leases.of(loan.origin)
+        <= boost.grant.issued + leases.of(boost.grant.loan.origin)
     }
   }
 
@@ -180,7 +182,7 @@ fn explain(process: Process) -> State {
   if priority == process.own_priority { return :own(priority) }
 
   strongest = process.ledger.held.strongest() else panic("a boost comes from a loan that's held")
-  :boosted(Boost { loan: strongest.loan, issued: strongest.holding.issued })
+  :boosted(Boost { grant: Grant { loan: strongest.loan, issued: strongest.holding.issued } })
 }
 
 // A state that lasted less than a millisecond leaves no span.

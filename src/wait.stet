@@ -153,7 +153,7 @@ spec fn is_settled(sent: [Message], ledger: Ledger, to: ProcessId, grant: Grant)
 
 // Says that the message takes the grant back, or renews its loan.
 spec fn settles(message: Message, grant: Grant) -> Bool {
-  any withdrawal in message.withdrawals { takes_back(withdrawal, grant.loan, grant.issued) }
+  any withdrawal in message.withdrawals { takes_back(withdrawal, grant) }
     or any later in message.grants { later.loan == grant.loan and later.issued > grant.issued }
 }
 
@@ -176,16 +176,15 @@ spec fn Wait.is_sound(self, ledger: Ledger) -> Bool {
 
 spec fn Wait.has_none_withdrawn(self, ledger: Ledger) -> Bool {
   every _, lent in @lent {
-    has_run_out(ledger, lent.grant) or ledger.is_valid(lent.grant.loan, lent.grant.issued)
+    has_run_out(ledger, lent.grant) or ledger.is_valid(lent.grant)
   }
 }
 
 // Says that each grant extends one of `own`, or else one whose withdrawal the ledger would show.
 spec fn Wait.is_watched(self, ledger: Ledger, own: [Loan]) -> Bool {
   every source, lent in @lent {
-    own.has(source)
-      or (ledger.received.has(Grant { loan: source, issued: lent.grant.issued })
-        and ledger.hides_no_end(source, lent.grant.issued))
+    offer = Grant { loan: source, issued: lent.grant.issued }
+    own.has(source) or (ledger.received.has(offer) and ledger.hides_no_end(offer))
   }
 }
 
@@ -194,7 +193,7 @@ spec fn Wait.doubts_only(self, ledger: Ledger, sources: [Loan]) -> Bool {
   every source, lent in @lent {
     sources.has(source)
       or has_run_out(ledger, lent.grant)
-      or ledger.is_valid(source, lent.grant.issued)
+      or ledger.is_valid(Grant { loan: source, issued: lent.grant.issued })
   }
 }
 
@@ -221,7 +220,7 @@ fn Wait.update(
     offer = Grant { loan: source, issued: lent.grant.issued }
     extends(lent.grant.loan, source, @hop)
       and (((old @lent).get(source) == lent
-          and (has_run_out(ledger, offer) or ledger.is_valid(source, offer.issued)))
+          and (has_run_out(ledger, offer) or ledger.is_valid(offer)))
         or (result.grants.has(lent.grant) and (offer == own or borrowed.has(offer))))
   }
 
@@ -241,7 +240,7 @@ fn Wait.update(
   claim every source, lent in old @lent {
     has_run_out(ledger, lent.grant)
       or settles(result, lent.grant)
-      or (ledger.is_valid(lent.grant.loan, lent.grant.issued) and @lent.get(source) == lent)
+      or (ledger.is_valid(lent.grant) and @lent.get(source) == lent)
   }
 
   claim not @is_over or @has_none_withdrawn(ledger)
@@ -342,7 +341,7 @@ fn Wait.pass_on(edit self, ledger: Ledger, source: Grant) -> Grant? {
   if source.loan.has_visited(@hop.to) { return none }
   if edit @lent.get(source.loan) is some(lent) {
     if lent.grant.issued >= source.issued { return none }
-    if ledger.now < ledger.leases.expiry(source.loan, lent.grant.issued) {
+    if ledger.now < ledger.leases.expiry(lent.grant) {
       lent.grant.issued = source.issued
       return lent.grant
     }
@@ -365,7 +364,7 @@ fn Wait.take_back(edit self, ledger: Ledger, doubts: Doubts) -> List<Withdrawal>
   claim every source, lent in old @lent {
     @lent.get(source) == lent
       or has_run_out(ledger, lent.grant)
-      or any cause in result { takes_back(cause, lent.grant.loan, lent.grant.issued) }
+      or any cause in result { takes_back(cause, lent.grant) }
   }
 
   var ended = @forget_invalid(ledger, doubts.loans)
@@ -373,14 +372,12 @@ fn Wait.take_back(edit self, ledger: Ledger, doubts: Doubts) -> List<Withdrawal>
   var causes = List<Withdrawal>()
   for index, lent in ended {
     invariant every seen in ended[..index] {
-      has_run_out(ledger, seen.grant)
-        or any cause in causes { takes_back(cause, seen.grant.loan, seen.grant.issued) }
+      has_run_out(ledger, seen.grant) or any cause in causes { takes_back(cause, seen.grant) }
     }
 
     // What had expired by the last step needs no withdrawal.
-    grant = lent.grant
-    if ledger.leases.expiry(grant.loan, grant.issued) <= doubts.since { continue }
-    for cause in ledger.withdrawals_of(grant.loan, grant.issued) { causes.push_unique(cause) }
+    if ledger.leases.expiry(lent.grant) <= doubts.since { continue }
+    for cause in ledger.withdrawals_of(lent.grant) { causes.push_unique(cause) }
   }
 
   causes
@@ -394,7 +391,7 @@ fn Wait.forget_invalid(edit self, ledger: Ledger, sources: [Loan]) -> List<Lent>
   claim every source, lent in @lent { (old @lent).get(source) == lent }
   claim every source, lent in old @lent { @lent.get(source) == lent or result.has(lent) }
   claim every lent in result {
-    lent.grant.issued >= ledger.started and not ledger.is_valid(lent.grant.loan, lent.grant.issued)
+    lent.grant.issued >= ledger.started and not ledger.is_valid(lent.grant)
   }
 
   claim @has_none_withdrawn(ledger)
@@ -432,8 +429,7 @@ fn Wait.forget_invalid(edit self, ledger: Ledger, sources: [Loan]) -> List<Lent>
 
     invariant every each, lent in old @lent { @lent.get(each) == lent or ended.has(lent) }
     invariant every lent in ended {
-      lent.grant.issued >= ledger.started
-        and not ledger.is_valid(lent.grant.loan, lent.grant.issued)
+      lent.grant.issued >= ledger.started and not ledger.is_valid(lent.grant)
     }
 
     if @lent.swap_remove(source) is some(lent) { ended.push(lent) }
@@ -443,9 +439,7 @@ fn Wait.forget_invalid(edit self, ledger: Ledger, sources: [Loan]) -> List<Lent>
 }
 
 spec fn Wait.has_invalid(self, ledger: Ledger, source: Loan) -> Bool {
-  @lent.get(source) is some(lent) and not ledger.is_valid(lent.grant.loan, lent.grant.issued)
+  @lent.get(source) is some(lent) and not ledger.is_valid(lent.grant)
 }
 
-fn Lent.is_flawed(self, ledger: Ledger) -> Bool {
-  ledger.flaw(@grant.loan, @grant.issued) is not none
-}
+fn Lent.is_flawed(self, ledger: Ledger) -> Bool { ledger.flaw(@grant) is not none }
