@@ -1,7 +1,7 @@
 // One process's record of the loans that it holds, which decides the priority that it runs at.
 import ./holdings { Holdings }
 import ./leases { Leases }
-import ./loans { Basis, Grant, Loan, Priority, ProcessId, RequestId, Time, Withdrawal, has_expired }
+import ./loans { Basis, Grant, Loan, Priority, ProcessId, RequestId, Time, Withdrawal }
 
 // Why a grant isn't valid.
 pub type Flaw = withdrawn(Withdrawal) | expired | older_than_process
@@ -141,7 +141,7 @@ pub fn Ledger.flaw(self, grant: Grant) -> Flaw? {
     return :withdrawn(withdrawal)
   }
 
-  if has_expired(grant.issued, @leases.of(grant.loan.origin), @now) { return :expired }
+  if @now >= @leases.expiry(grant) { return :expired }
 
   // A crash loses the withdrawals that were heard, and any of them could have covered this.
   if grant.issued < @started { return :older_than_process }
@@ -249,8 +249,8 @@ pub fn Ledger.advance(edit self, now: Time) {
   // Any origin's loan may have gone through a request, so withdrawals are kept for the longest
   // lease. Once a lease is often enough to forget, and keeps a step from visiting every withdrawal.
   lease = @leases.longest
-  if has_expired(@last_swept, lease, now) {
-    @withdrawn.retain((_, latest) => not has_expired(latest.at, lease, now))
+  if now - @last_swept >= lease {
+    @withdrawn.retain((_, latest) => now - latest.at < lease)
     @last_swept = now
   }
 

@@ -62,5 +62,3 @@ pub fn Loan.extended(self, hop: Hop) -> Loan {
   path.push(hop)
   Loan { ..self, path }
 }
-
-pub fn has_expired(issued: Time, lease: Period, now: Time) -> Bool { now - issued >= lease }

@@ -6,9 +6,7 @@ import ./backlog { Backlog, stands_in }
 import ./holdings { Holdings }
 import ./ledger { Flaw, Ledger, is_by_origin, takes_back }
 import ./leases { Leases }
-import ./loans {
-  Grant, Hop, Loan, Period, Priority, ProcessId, RequestId, Time, Withdrawal, has_expired,
-}
+import ./loans { Grant, Hop, Loan, Period, Priority, ProcessId, RequestId, Time, Withdrawal }
 
 pub data Message { to: ProcessId, withdrawals: List<Withdrawal>, grants: List<Grant> }
 
