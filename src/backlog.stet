@@ -5,14 +5,21 @@ import ./index { Index }
 import ./loans { Grant, Loan, Priority, ProcessId, Time }
 
 // The origins whose loans were too low to pass on, and have to go if the process's own priority
-// falls. Each key is a loan's priority, negated, and its origin's number.
-pub type Backlog { lenders: Index<(Int, Int)> = Index() }
+// falls.
+pub type Backlog { lenders: Index<Lender> = Index() }
+
+// A loan's priority, negated so that the highest comes first, and its origin's number.
+data Lender { minus_priority: Int, origin: Int }
+
+Lender is Ordered
+
+fn lender_of(loan: Loan) -> Lender {
+  Lender { minus_priority: -loan.priority, origin: loan.origin.number }
+}
 
 pub fn Backlog.new() -> Backlog { Backlog {} }
 
-pub spec fn Backlog.has(self, loan: Loan) -> Bool {
-  @lenders.has((-loan.priority, loan.origin.number))
-}
+pub spec fn Backlog.has(self, loan: Loan) -> Bool { @lenders.has(lender_of(loan)) }
 
 // Says that one of the grants has the loan's origin, is at least this high, and was issued no
 // earlier.
@@ -42,13 +49,13 @@ pub fn Backlog.update(
   }
 
   var due = Set<ProcessId>()
-  while @lenders.first() is some(key) and -key.0 > own {
+  while @lenders.first() is some(key) and -key.minus_priority > own {
     invariant every loan: Loan {
       not (old self).has(loan) or @has(loan) or due.has(loan.origin)
     }
 
     @lenders.remove(key)
-    due.add(ProcessId { number: key.1 })
+    due.add(ProcessId { number: key.origin })
   }
 
   if due.is_empty() { return @pick(held, origins, own, floor) }
@@ -108,7 +115,7 @@ pub fn Backlog.pick(
     is_matched = latest.get(loan.origin) is some(grant)
       and grant.loan.priority >= loan.priority
       and grant.issued >= leader.holding.issued
-    if not is_matched { @lenders.add((-loan.priority, loan.origin.number)) }
+    if not is_matched { @lenders.add(lender_of(loan)) }
   }
 
   latest.values()

@@ -1,56 +1,98 @@
 // Loans that are indexed in every way that a process asks for them, so that no call visits them
 // all.
 import ./index { Index }
-import ./loans { Basis, Loan, Priority, ProcessId, Time }
+import ./loans { Basis, Hop, Loan, Priority, ProcessId, Time }
 
 // Loans are numbered as they arrive, and a renewal keeps the number. Ties go to the lowest.
 pub data Holding { issued: Time, expires: Time, number: Size }
 
 pub data HeldLoan { loan: read Loan, holding: Holding }
 
+// The keys of the indexes. Each is ordered by its fields in turn, and ends with its loan's number.
+// A field that's `minus` a value puts the highest value first.
+data ExpiryKey { expires: Int, number: Int }
+data StrengthKey { minus_priority: Int, minus_expires: Int, number: Int }
+data IssueKey { priority: Int, origin: Int, minus_issued: Int, number: Int }
+data OriginKey { origin: Int, priority: Int, number: Int }
+data RequestKey { request: Int, number: Int }
+
+ExpiryKey is Ordered
+StrengthKey is Ordered
+IssueKey is Ordered
+OriginKey is Ordered
+RequestKey is Ordered
+
+fn expiry_key(held: Holding) -> ExpiryKey {
+  ExpiryKey { expires: held.expires, number: held.number }
+}
+
+fn strength_key(loan: Loan, held: Holding) -> StrengthKey {
+  StrengthKey { minus_priority: -loan.priority, minus_expires: -held.expires, number: held.number }
+}
+
+fn issue_key(loan: Loan, held: Holding) -> IssueKey {
+  IssueKey {
+    priority: loan.priority,
+    origin: loan.origin.number,
+    minus_issued: -held.issued,
+    number: held.number,
+  }
+}
+
+fn origin_key(loan: Loan, held: Holding) -> OriginKey {
+  OriginKey { origin: loan.origin.number, priority: loan.priority, number: held.number }
+}
+
+fn request_key(hop: Hop, held: Holding) -> RequestKey {
+  RequestKey { request: hop.request.number, number: held.number }
+}
+
+// No loan with this priority and origin has a lower key.
+fn lowest_issue_key(priority: Int, origin: Int) -> IssueKey {
+  IssueKey { priority, origin, minus_issued: Int.min_value(), number: 0 }
+}
+
 pub type Shelf {
   pub readonly loans: Map<Loan, Holding> = Map(),
   by_number: Map<Int, Loan> = Map(),
-
-  // Each key ends with a loan's number. A part that's negated puts the highest first.
-  by_expiry: Index<(Int, Int)> = Index(),           // expires
-  by_strength: Index<(Int, Int, Int)> = Index(),    // -priority, -expires
-  by_issue: Index<(Int, Int, Int, Int)> = Index(),  // priority, origin, -issued
-  by_origin: Index<(Int, Int, Int)> = Index(),      // origin, priority
-  by_request: Index<(Int, Int)> = Index(),          // each request on its path
+  by_expiry: Index<ExpiryKey> = Index(),
+  by_strength: Index<StrengthKey> = Index(),
+  by_issue: Index<IssueKey> = Index(),
+  by_origin: Index<OriginKey> = Index(),
+  by_request: Index<RequestKey> = Index(),  // A loan has a key for each request on its path.
 }
   // Each loan is in every index.
   claim every loan, held in @loans {
     @by_number.get(held.number) == loan
-      and @by_expiry.has((held.expires, held.number))
-      and @by_strength.has((-loan.priority, -held.expires, held.number))
-      and @by_issue.has((loan.priority, loan.origin.number, -held.issued, held.number))
-      and @by_origin.has((loan.origin.number, loan.priority, held.number))
-      and every hop in loan.path { @by_request.has((hop.request.number, held.number)) }
+      and @by_expiry.has(expiry_key(held))
+      and @by_strength.has(strength_key(loan, held))
+      and @by_issue.has(issue_key(loan, held))
+      and @by_origin.has(origin_key(loan, held))
+      and every hop in loan.path { @by_request.has(request_key(hop, held)) }
   }
 
   // A key that's taken for the best of its kind is true of its loan.
-  claim every key: (Int, Int) {
+  claim every key: ExpiryKey {
     if @by_expiry.has(key) {
-      @by_number.get(key.1) is some(loan)
+      @by_number.get(key.number) is some(loan)
         and @loans.get(loan) is some(held)
-        and key == (held.expires, held.number)
+        and key == expiry_key(held)
     }
   }
 
-  claim every key: (Int, Int, Int) {
+  claim every key: StrengthKey {
     if @by_strength.has(key) {
-      @by_number.get(key.2) is some(loan)
+      @by_number.get(key.number) is some(loan)
         and @loans.get(loan) is some(held)
-        and key == (-loan.priority, -held.expires, held.number)
+        and key == strength_key(loan, held)
     }
   }
 
-  claim every key: (Int, Int, Int, Int) {
+  claim every key: IssueKey {
     if @by_issue.has(key) {
-      @by_number.get(key.3) is some(loan)
+      @by_number.get(key.number) is some(loan)
         and @loans.get(loan) is some(held)
-        and key == (loan.priority, loan.origin.number, -held.issued, held.number)
+        and key == issue_key(loan, held)
     }
   }
 
@@ -76,14 +118,18 @@ pub fn Shelf.add(edit self, loan: Loan, held: Holding) {
     @loans.get(other) == if other == loan { held } else { (old @loans).get(other) }
   }
 
-  number = held.number
   @loans[loan] = held
-  @by_number[number] = loan
-  @by_expiry.add((held.expires, number))
-  @by_strength.add((-loan.priority, -held.expires, number))
-  @by_issue.add((loan.priority, loan.origin.number, -held.issued, number))
-  @by_origin.add((loan.origin.number, loan.priority, number))
-  for hop in loan.path { @by_request.add((hop.request.number, number)) }
+  @by_number[held.number] = loan
+  @by_expiry.add(expiry_key(held))
+  @by_strength.add(strength_key(loan, held))
+  @by_issue.add(issue_key(loan, held))
+  @by_origin.add(origin_key(loan, held))
+  for index, hop in loan.path {
+    invariant every key: RequestKey { not (old @by_request).has(key) or @by_request.has(key) }
+    invariant every done in loan.path[..index] { @by_request.has(request_key(done, held)) }
+
+    @by_request.add(request_key(hop, held))
+  }
 }
 
 pub fn Shelf.remove(edit self, loan: Loan) {
@@ -92,13 +138,12 @@ pub fn Shelf.remove(edit self, loan: Loan) {
   }
 
   held = @loans.swap_remove(loan) else return
-  number = held.number
-  @by_number.swap_remove(number)
-  @by_expiry.remove((held.expires, number))
-  @by_strength.remove((-loan.priority, -held.expires, number))
-  @by_issue.remove((loan.priority, loan.origin.number, -held.issued, number))
-  @by_origin.remove((loan.origin.number, loan.priority, number))
-  for hop in loan.path { @by_request.remove((hop.request.number, number)) }
+  @by_number.swap_remove(held.number)
+  @by_expiry.remove(expiry_key(held))
+  @by_strength.remove(strength_key(loan, held))
+  @by_issue.remove(issue_key(loan, held))
+  @by_origin.remove(origin_key(loan, held))
+  for hop in loan.path { @by_request.remove(request_key(hop, held)) }
 }
 
 fn Shelf.numbered(self, number: Int) -> HeldLoan {
@@ -112,7 +157,7 @@ pub fn Shelf.next_to_expire(self) -> HeldLoan? {
     result is some(next) and next.holding.expires <= held.expires
   }
 
-  @numbered((try @by_expiry.first()).1)
+  @numbered((try @by_expiry.first()).number)
 }
 
 // Of the loans with the highest priority, the last to expire.
@@ -120,7 +165,7 @@ pub fn Shelf.strongest(self) -> HeldLoan? {
   claim if result is some(best) { @loans.get(best.loan) == best.holding }
   claim every loan, held in @loans { result is some(best) and best.is_as_strong_as(loan, held) }
 
-  @numbered((try @by_strength.first()).2)
+  @numbered((try @by_strength.first()).number)
 }
 
 pub fn Shelf.resting_on(self, basis: Basis) -> List<Loan> {
@@ -129,28 +174,28 @@ pub fn Shelf.resting_on(self, basis: Basis) -> List<Loan> {
   var found = List<Loan>()
   match basis {
     :priority_of(origin) => {
-      var from = (Int(origin.number), 0, 0)
-      while @by_origin.first_from(from) is some(key) and key.0 == origin.number {
-        invariant from.0 == origin.number and every loan, held in @loans {
+      var from = OriginKey { origin: origin.number, priority: 0, number: 0 }
+      while @by_origin.first_from(from) is some(key) and key.origin == origin.number {
+        invariant from.origin == origin.number and every loan, held in @loans {
           loan.origin != origin
             or found.has(loan)
-            or loan.priority > from.1
-            or (loan.priority == from.1 and held.number >= from.2)
+            or loan.priority > from.priority
+            or (loan.priority == from.priority and held.number >= from.number)
         }
 
-        found.push(@numbered(key.2).loan)
-        from = (key.0, key.1, key.2 + 1)
+        found.push(@numbered(key.number).loan)
+        from = OriginKey { ..key, number: key.number + 1 }
       }
     }
     :request(request) => {
-      var from = (Int(request.number), 0)
-      while @by_request.first_from(from) is some(key) and key.0 == request.number {
-        invariant from.0 == request.number and every loan, held in @loans {
-          not loan.rests_on(basis) or found.has(loan) or held.number >= from.1
+      var from = RequestKey { request: request.number, number: 0 }
+      while @by_request.first_from(from) is some(key) and key.request == request.number {
+        invariant from.request == request.number and every loan, held in @loans {
+          not loan.rests_on(basis) or found.has(loan) or held.number >= from.number
         }
 
-        found.push(@numbered(key.1).loan)
-        from = (key.0, key.1 + 1)
+        found.push(@numbered(key.number).loan)
+        from = RequestKey { ..key, number: key.number + 1 }
       }
     }
   }
@@ -166,21 +211,22 @@ pub fn Shelf.leaders(self, origin: ProcessId, level: Priority) -> List<HeldLoan>
     loan.origin != origin or loan.priority <= level or any each in result { each.leads(loan, held) }
   }
 
-  var found = List<HeldLoan>(), least = level + 1
-  while @by_origin.first_from((origin.number, least, 0)) is some(first)
-      and first.0 == origin.number {
+  var found = List<HeldLoan>()
+  var from = OriginKey { origin: origin.number, priority: level + 1, number: 0 }
+  while @by_origin.first_from(from) is some(first) and first.origin == origin.number {
+    invariant from.origin == origin.number and from.number == 0
     invariant every loan, held in @loans {
       loan.origin != origin
         or loan.priority <= level
-        or loan.priority >= least
+        or loan.priority >= from.priority
         or any each in found { each.leads(loan, held) }
     }
 
-    latest = @by_issue.first_from((first.1, origin.number, Int.min_value(), 0))
+    latest = @by_issue.first_from(lowest_issue_key(first.priority, first.origin))
       else panic("each loan is in every index")
-    found.push(@numbered(first.2))
-    found.push(@numbered(latest.3))
-    least = first.1 + 1
+    found.push(@numbered(first.number))
+    found.push(@numbered(latest.number))
+    from.priority = first.priority + 1
   }
 
   found
@@ -189,17 +235,18 @@ pub fn Shelf.leaders(self, origin: ProcessId, level: Priority) -> List<HeldLoan>
 pub fn Shelf.origins_above(self, level: Priority) -> Set<ProcessId> {
   claim every loan, _ in @loans { loan.priority <= level or result.has(loan.origin) }
 
-  var found = Set<ProcessId>(), from = (level + 1, 0)
-  while @by_issue.first_from((from.0, from.1, Int.min_value(), 0)) is some(key) {
+  var found = Set<ProcessId>(), from = lowest_issue_key(level + 1, 0)
+  while @by_issue.first_from(from) is some(key) {
+    invariant from == lowest_issue_key(from.priority, from.origin)
     invariant every loan, _ in @loans {
       loan.priority <= level
         or found.has(loan.origin)
-        or loan.priority > from.0
-        or (loan.priority == from.0 and loan.origin.number >= from.1)
+        or loan.priority > from.priority
+        or (loan.priority == from.priority and loan.origin.number >= from.origin)
     }
 
-    found.add(ProcessId { number: key.1 })
-    from = (key.0, key.1 + 1)
+    found.add(ProcessId { number: key.origin })
+    from = lowest_issue_key(key.priority, key.origin + 1)
   }
 
   found
