@@ -2,7 +2,7 @@
 // it, and it sends only to the processes that it's waiting on.
 part wait
 
-import ./backlog { Backlog, stands_in }
+import ./passing { Backlog, stands_in }
 import ./holdings { Holdings }
 import ./ledger { Flaw, Ledger, is_by_origin, takes_back }
 import ./leases { Leases }
@@ -135,7 +135,7 @@ spec fn priority_after(before: Priority, inputs: [Input]) -> Priority {
 }
 
 // The withdrawals that an input brings a process whose own priority is `own`, or makes it issue.
-spec fn news_in(input: Input, id: ProcessId, own: Priority, now: Time) -> [Withdrawal] {
+spec fn withdrawals_in(input: Input, id: ProcessId, own: Priority, now: Time) -> [Withdrawal] {
   match input {
     :message(message) => message.withdrawals
     :request_ended(request) => [Withdrawal { reason: :request_ended(request), at: now }]
@@ -145,10 +145,16 @@ spec fn news_in(input: Input, id: ProcessId, own: Priority, now: Time) -> [Withd
   }
 }
 
-spec fn all_news_in(inputs: [Input], id: ProcessId, own: Priority, now: Time) -> [Withdrawal] {
+spec fn all_withdrawals_in(
+  inputs: [Input],
+  id: ProcessId,
+  own: Priority,
+  now: Time,
+) -> [Withdrawal] {
   last = inputs.last() else return []
   earlier = inputs[..inputs.size - 1]
-  all_news_in(earlier, id, own, now) + news_in(last, id, priority_after(own, earlier), now)
+  all_withdrawals_in(earlier, id, own, now)
+    + withdrawals_in(last, id, priority_after(own, earlier), now)
 }
 
 // Says whether one of the process's requests is pending once it has handled these inputs.
@@ -214,7 +220,7 @@ pub fn Process.step(edit self, now: Time, inputs: [Input]) -> Output {
   // It takes in exactly what happened: it misses nothing, and makes nothing up.
   claim @own_priority == priority_after(old @own_priority, inputs)
   claim @ledger.received == old @ledger.received + inputs.flat_map(grants_in)
-  claim @ledger.heard == old @ledger.heard + all_news_in(inputs, @id, old @own_priority, now)
+  claim @ledger.heard == old @ledger.heard + all_withdrawals_in(inputs, @id, old @own_priority, now)
   claim every hop: Hop {
     @is_waiting(hop) == is_pending_after((old self).is_waiting(hop), hop, inputs)
   }
@@ -321,7 +327,8 @@ pub fn Process.next_deadline(self) -> Time? {
 fn Process.handle(edit self, input: Input) {
   claim @has_same_id_and_clock(old self)
   claim @ledger.received == old @ledger.received
-  claim @ledger.heard == old @ledger.heard + news_in(input, @id, old @own_priority, @ledger.now)
+  claim @ledger.heard
+    == old @ledger.heard + withdrawals_in(input, @id, old @own_priority, @ledger.now)
   claim @own_priority
     == if input is :priority_changed(priority) { priority } else { old @own_priority }
   claim every hop: Hop {
@@ -423,11 +430,17 @@ fn Process.lend(edit self, since: Time) -> List<Message> {
     floor = min(floor, wait.floor else floor)
   }
 
-  news = @backlog.update(@ledger.held, @ledger.changes.origins, @own_priority, floor)
+  news = passing.changed_loans_to_pass_on(
+    edit @backlog,
+    @ledger.held,
+    @ledger.changes.origins,
+    @own_priority,
+    floor,
+  )
   everything: List<Grant> = if @waits.all(wait => wait.has_caught_up(@own_priority)) {
     []
   } else {
-    @backlog.pick(@ledger.held, @ledger.held.origins_above(@own_priority), @own_priority, floor)
+    passing.all_loans_to_pass_on(edit @backlog, @ledger.held, @own_priority, floor)
   }
 
   prove every wait in @waits {

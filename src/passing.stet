@@ -1,5 +1,5 @@
-// Picks the loans that a process passes on: the latest of each origin, since passing on every path
-// would take exponentially many messages, and only those that are above its own priority.
+// Chooses the loans that a process passes on: the latest of each origin, since passing on every
+// path would take exponentially many messages, and only those that are above its own priority.
 import ./holdings { Holdings }
 import ./index { Index }
 import ./loans { Grant, Loan, Priority, ProcessId, Time }
@@ -29,9 +29,10 @@ pub spec fn stands_in(grants: [Grant], loan: Loan, issued: Time, least: Int) -> 
   }
 }
 
-// What's to be passed on, now that these origins' loans have changed.
-pub fn Backlog.update(
-  edit self,
+// The loans to pass on through a request that's up to date: those of the origins that have changed,
+// and those in the backlog that are now above the process's own priority.
+pub fn changed_loans_to_pass_on(
+  edit backlog: Backlog,
   held: Holdings,
   origins: Set<ProcessId>,
   own: Priority,
@@ -42,42 +43,55 @@ pub fn Backlog.update(
   claim every loan: Loan {
     if held.issued(loan) is some(issued)
         and loan.priority > floor
-        and (origins.has(loan.origin) or (old self).has(loan)) {
+        and (origins.has(loan.origin) or (old backlog).has(loan)) {
       (loan.priority <= own or stands_in(result, loan, issued, own + 1))
-        and (@has(loan) or stands_in(result, loan, issued, loan.priority))
+        and (backlog.has(loan) or stands_in(result, loan, issued, loan.priority))
     }
   }
 
   var due = Set<ProcessId>()
-  while @lenders.first() is some(key) and -key.minus_priority > own {
+  while backlog.lenders.first() is some(key) and -key.minus_priority > own {
     invariant every loan: Loan {
-      not (old self).has(loan) or @has(loan) or due.has(loan.origin)
+      not (old backlog).has(loan) or backlog.has(loan) or due.has(loan.origin)
     }
 
-    @lenders.remove(key)
+    backlog.lenders.remove(key)
     due.add(ProcessId { number: key.origin })
   }
 
-  if due.is_empty() { return @pick(held, origins, own, floor) }
-  @pick(held, due.union(origins), own, floor)
+  if due.is_empty() {
+    return choose_latest(edit backlog, held, origins, own, floor)
+  }
+
+  choose_latest(edit backlog, held, due.union(origins), own, floor)
+}
+
+// The loans to pass on through a request that may have missed any of them.
+pub fn all_loans_to_pass_on(
+  edit backlog: Backlog,
+  held: Holdings,
+  own: Priority,
+  floor: Priority,
+) -> List<Grant> {
+  choose_latest(edit backlog, held, held.origins_above(own), own, floor)
 }
 
 // The latest loan above `own` of each of these origins. Any that's above `floor`, and that this
-// doesn't stand in for, is left for later.
-pub fn Backlog.pick(
-  edit self,
+// doesn't stand in for, goes into the backlog.
+fn choose_latest(
+  edit backlog: Backlog,
   held: Holdings,
   origins: Set<ProcessId>,
   own: Priority,
   floor: Priority,
 ) -> List<Grant> {
-  claim every loan: Loan { not (old self).has(loan) or @has(loan) }
+  claim every loan: Loan { not (old backlog).has(loan) or backlog.has(loan) }
   claim every grant in result { held.issued(grant.loan) == grant.issued }
   claim every grant in result { grant.loan.priority > own }
   claim every loan: Loan {
     if held.issued(loan) is some(issued) and loan.priority > floor and origins.has(loan.origin) {
       (loan.priority <= own or stands_in(result, loan, issued, own + 1))
-        and (@has(loan) or stands_in(result, loan, issued, loan.priority))
+        and (backlog.has(loan) or stands_in(result, loan, issued, loan.priority))
     }
   }
 
@@ -103,9 +117,9 @@ pub fn Backlog.pick(
   }
 
   for index, leader in leaders {
-    invariant every each: Loan { not (old self).has(each) or @has(each) }
+    invariant every each: Loan { not (old backlog).has(each) or backlog.has(each) }
     invariant every seen in leaders[..index] {
-      @has(seen.loan)
+      backlog.has(seen.loan)
         or (latest.get(seen.loan.origin) is some(grant)
           and grant.loan.priority >= seen.loan.priority
           and grant.issued >= seen.holding.issued)
@@ -115,7 +129,7 @@ pub fn Backlog.pick(
     is_matched = latest.get(loan.origin) is some(grant)
       and grant.loan.priority >= loan.priority
       and grant.issued >= leader.holding.issued
-    if not is_matched { @lenders.add(lender_of(loan)) }
+    if not is_matched { backlog.lenders.add(lender_of(loan)) }
   }
 
   latest.values()
