@@ -118,7 +118,7 @@ low for a whole renewal period.
 
 So a loan is *valid* at a process if it has arrived, hasn't expired, isn't covered by a withdrawal
 that the process knows of, and isn't older than the process. The rules are in src/ledger.stet,
-src/process.stet, src/backlog.stet and src/wait.stet. NOTES.md has the finer points.
+src/process.stet, src/lending.stet, src/passing.stet and src/wait.stet. NOTES.md has the finer points.
 
 ## What's proved and what's tested
 The proofs are about runs that finish. They don't rule out a panic, or running out of memory. They

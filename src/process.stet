@@ -1,12 +1,12 @@
 // The rules that each process follows. It knows only its own requests and the messages that reach
 // it, and it sends only to the processes that it's waiting on.
-part wait
+part lending, wait
 
-import ./passing { Backlog, stands_in }
 import ./holdings { Holdings }
 import ./ledger { Flaw, Ledger, is_by_origin, takes_back }
 import ./leases { Leases }
 import ./loans { Grant, Hop, Loan, Period, Priority, ProcessId, RequestId, Time, Withdrawal }
+import ./passing { Backlog, stands_in }
 
 pub data Message { to: ProcessId, withdrawals: List<Withdrawal>, grants: List<Grant> }
 
@@ -52,8 +52,8 @@ pub type Process {
     }
   }
 
-  // A step need only look at what has changed. That shows any withdrawal of what it has lent, and
-  // any loan that it has yet to pass on, unless that's in the backlog.
+  // A step need only look at what has changed, as lending.stet explains. That shows any withdrawal
+  // of what it has lent, and any loan that it has yet to pass on, unless that's in the backlog.
   claim every loan in @own_loans { loan.origin == @id and loan.path.size == 0 }
   claim every wait in @waits { wait.is_watched(@ledger, @own_loans) }
   claim every wait in @waits {
@@ -385,141 +385,4 @@ fn Process.change_priority(edit self, priority: Priority) {
 
   @own_priority = priority
   for edit wait in @waits { wait.renew_at = now }
-}
-
-// Tells each process that this one waits on what has changed for it since its last step.
-fn Process.lend(edit self, since: Time) -> List<Message> {
-  proved require since <= @ledger.now
-  claim identical(self, Process {
-    ..old self,
-    waits: @waits,
-    sent: @sent,
-    backlog: @backlog,
-    own_loans: @own_loans,
-  })
-
-  // It has dealt with all of the ledger's changes.
-  claim every wait in @waits { wait.doubts_only(@ledger, @own_loans) }
-  claim every wait in @waits {
-    every loan: Loan { wait.has_kept_up(@sent, @ledger.held, @backlog, loan) }
-  }
-
-  claim @sent == old @sent + result
-  claim every hop: Hop { @is_waiting(hop) == (old self).is_waiting(hop) }
-  claim every message in result { @can_back(message) and @may_send(message) }
-  claim every message in result { carries_origins_withdrawals(message, @ledger) }
-  claim every wait in @waits { @ledger.now < wait.renew_at and @has_passed_all_on(wait.hop) }
-  claim if (old self).is_due_to_renew() {
-    every wait in @waits { wait.renew_at == @ledger.now + @renewal }
-  }
-
-  claim every message in old @sent {
-    every grant in message.grants {
-      @ledger.is_valid(grant) or is_settled(@sent, @ledger, message.to, grant)
-    }
-  }
-
-  if @waits.is_empty() { return [] }
-
-  own = Grant { loan: Loan { origin: @id, priority: @own_priority, path: [] }, issued: @ledger.now }
-  var floor = @own_priority
-  for index, wait in @waits {
-    invariant floor <= @own_priority
-    invariant every seen in @waits[..index] { floor <= (seen.floor else floor) }
-
-    floor = min(floor, wait.floor else floor)
-  }
-
-  news = passing.changed_loans_to_pass_on(
-    edit @backlog,
-    @ledger.held,
-    @ledger.changes.origins,
-    @own_priority,
-    floor,
-  )
-  everything: List<Grant> = if @waits.all(wait => wait.has_caught_up(@own_priority)) {
-    []
-  } else {
-    passing.all_loans_to_pass_on(edit @backlog, @ledger.held, @own_priority, floor)
-  }
-
-  prove every wait in @waits {
-    if wait.has_caught_up(@own_priority) {
-      wait.needs_only(news, @sent, @ledger.held, @backlog, @own_priority)
-    }
-  }
-
-  prove every wait in @waits {
-    if not wait.has_caught_up(@own_priority) {
-      wait.needs_only(everything, @sent, @ledger.held, @backlog, @own_priority)
-    }
-  }
-
-  @own_loans.push_unique(own.loan)
-  var doubts = Doubts { loans: copy @ledger.changes.doubted, since }
-  if @ledger.knows_end_of(:priority_of(@id)) { doubts.loans.extend(@own_loans) }
-  prove every wait in @waits { wait.doubts_only(@ledger, doubts.loans) }
-  var messages = List<Message>()
-  for index, edit wait in @waits {
-    // The requests that are done have lent all that they should.
-    invariant @sent == old @sent + messages
-    invariant every message in messages { @can_back(message) and (old self).may_send(message) }
-    invariant every each in @waits { each.has_sent_its_loans(@sent) }
-    invariant every each in @waits {
-      each.renew_at <= @ledger.now or each.has_renewed(@sent, own.loan, @renewal)
-    }
-
-    invariant every done in @waits[..index] { done.is_over or @ledger.now < done.renew_at }
-
-    invariant every at in 0..index {
-      was = (old @waits)[at]
-      offered = if was.has_caught_up(@own_priority) { news } else { everything }
-      @waits[at].hop == was.hop
-        and @waits[at].floor == min(was.floor else @own_priority, @own_priority)
-        and (@waits[at].is_over
-          or every source in offered { has_lent(@sent, source.loan, was.hop, source.issued) })
-    }
-
-    invariant every each in @waits { each.is_watched(@ledger, @own_loans) }
-    invariant every done in @waits[..index] { done.doubts_only(@ledger, @own_loans) }
-
-    // A grant that's no longer valid has been settled, unless its request is still to come.
-    invariant every each in @waits { each.is_sound(@ledger) }
-    invariant every done in @waits[..index] { not done.is_over or done.has_none_withdrawn(@ledger) }
-    invariant every sent in old @sent {
-      every grant in sent.grants {
-        @ledger.is_valid(grant)
-          or is_settled(@sent, @ledger, sent.to, grant)
-          or any later in index..@waits.size { @waits[later].tracks(sent.to, grant) }
-      }
-    }
-
-    invariant every sent in @sent {
-      every grant in sent.grants {
-        is_settled(@sent, @ledger, sent.to, grant)
-          or any each in @waits { each.tracks(sent.to, grant) }
-      }
-    }
-
-    borrowed = if wait.has_caught_up(@own_priority) { news } else { everything }
-    message = wait.update(@ledger, doubts, own, borrowed, @renewal)
-    if not message.withdrawals.is_empty() or not message.grants.is_empty() {
-      @sent = proof_only(@sent + [message])
-      messages.push(message)
-    }
-  }
-
-  prove every at in 0..@waits.size {
-    if not @waits[at].is_over {
-      @has_passed_all_on(@waits[at].hop)
-        and every loan: Loan { @waits[at].has_kept_up(@sent, @ledger.held, @backlog, loan) }
-    }
-  } by {
-    was = (old @waits)[at]
-    offered = if was.has_caught_up(@own_priority) { news } else { everything }
-    catches_up(was, @waits[at], old @sent, messages, @ledger.held, @backlog, offered, @own_priority)
-  }
-
-  @waits.retain(wait => not wait.is_over)
-  messages
 }

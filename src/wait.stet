@@ -20,9 +20,6 @@ type Wait {
 // The latest issue of a loan. They're numbered as they're first lent, and withdrawn in that order.
 data Lent { grant: Grant, number: Int }
 
-// The loans that may have been withdrawn or have expired since the process's step at `since`.
-data Doubts { loans: List<Loan>, since: Time }
-
 spec fn was_sent(sent: [Message], to: ProcessId, grant: Grant) -> Bool {
   any message in sent { message.to == to and message.grants.has(grant) }
 }
