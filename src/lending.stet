@@ -155,8 +155,8 @@ fn Process.gather_doubts(self, since: Time) -> Doubts {
 }
 
 // This isn't a method, since the claims of `Process` don't hold from when loans leave the backlog
-// until they have been sent.
-fn choose_offers(
+// until they have been sent. It's inline as nearly every step calls it.
+inline fn choose_offers(
   edit backlog: Backlog,
   ledger: Ledger,
   waits: [Wait],

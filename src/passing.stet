@@ -30,8 +30,9 @@ pub spec fn stands_in(grants: [Grant], loan: Loan, issued: Time, least: Int) -> 
 }
 
 // The loans to pass on through a request that's up to date: those of the origins that have changed,
-// and those in the backlog that are now above the process's own priority.
-pub fn changed_loans_to_pass_on(
+// and those in the backlog that are now above the process's own priority. It's inline as nearly
+// every step calls it.
+pub inline fn changed_loans_to_pass_on(
   edit backlog: Backlog,
   held: Holdings,
   origins: Set<ProcessId>,
