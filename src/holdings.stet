@@ -43,7 +43,9 @@ pub fn Holdings.put(edit self, grant: Grant, expires: Time) {
   @recent[loan] = Holding { issued, expires, number }
 }
 
-// Drops the loans that a withdrawal covers, and returns all that rested on its basis.
+// Drops the loans that a withdrawal covers, and returns all that rested on its basis. That includes
+// a loan that's kept because it was renewed after the withdrawal: the process may have passed on
+// only an earlier issue of it, which is covered and has to be taken back.
 pub fn Holdings.withdraw(edit self, withdrawal: Withdrawal) -> List<Loan> {
   claim every loan: Loan {
     if (old self).get(loan) is some(held) and loan.rests_on(withdrawal.basis()) {
@@ -209,6 +211,10 @@ pub fn Holdings.origins_above(self, level: Priority) -> Set<ProcessId> {
 
 // Some of these origins' loans, in the order that they arrived. For each priority above `level`
 // that an origin has lent, they include the first to arrive and the latest issued.
+//
+// The latest issued is the one that may be passed on. The first to arrive gives its origin a place
+// in the message, which lists origins in the order that their loans came. Without it, that order
+// would depend on which loans had been shelved.
 pub fn Holdings.leaders(self, origins: Set<ProcessId>, level: Priority) -> List<HeldLoan> {
   from self
   claim every each in result { @get(each.loan) == each.holding }

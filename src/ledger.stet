@@ -28,7 +28,7 @@ pub type Ledger {
   // Each valid loan, and the latest time that it's known to have been issued.
   pub readonly held: Holdings = Holdings(),
 
-  // What has happened to them since the process last acted.
+  // What has happened to them since the process last acted. lending.stet says how that's used.
   pub readonly changes: Changes = Changes {},
 
   // Each basis's latest withdrawal, if that may still cover a grant that hasn't expired.

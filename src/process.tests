@@ -122,3 +122,29 @@ test "a restart sends nothing, and goes with the process's loans until a fall ta
   expect process.step(30, [:priority_changed(2)]).messages[0].withdrawals
     == [Withdrawal { reason: :lowered(tab), at: 30 }]
 }
+
+test "a withdrawal follows a loan's earlier issue, though the process keeps a later one" {
+  var process = net_waiting_on(disk)
+  _ = process.step(10, [:message(lending(net, from_tab(5, [hop(1, net)])))])
+
+  // The renewal isn't passed on, since a later one comes with it by another path.
+  grants: List<Grant> = [from_tab(20, [hop(1, net)]), from_tab(22, [hop(4, net)])]
+  _ = process.step(25, [:message(Message { to: net, withdrawals: [], grants })])
+  fall = Withdrawal { reason: :lowered(tab), at: 15 }
+  expect process.step(30, [:message(withdrawing(net, fall))]).messages == [withdrawing(disk, fall)]
+  expect process.ledger.held.issued(grants[0].loan) == 20
+}
+
+test "a grant that expired and was lent again is withdrawn after those that were lent in between" {
+  var process = net_waiting_on(disk)
+  _ = process.step(10, [:message(lending(net, from_tab(5, [hop(1, net)])))])
+  grants: List<Grant> = [from_tab(200, [hop(1, net)]), from_tab(205, [hop(4, net)])]
+  _ = process.step(210, [:message(Message { to: net, withdrawals: [], grants })])
+
+  // What it passed on at 10 expires at 405.
+  now = each(404, 405)
+  _ = process.step(now, [:message(lending(net, from_tab(400, [hop(1, net)])))])
+  withdrawals: List<Withdrawal> = [ended(1, 410), ended(4, 410)]
+  sent = process.step(415, [:message(Message { to: net, withdrawals, grants: [] })]).messages
+  expect sent[0].withdrawals == if now == 404 { withdrawals } else { withdrawals.reversed() }
+}

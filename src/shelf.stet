@@ -204,7 +204,7 @@ pub fn Shelf.resting_on(self, basis: Basis) -> List<Loan> {
 }
 
 // For each of the origin's priorities above `level`, the first loan to arrive and the latest
-// issued.
+// issued. `Holdings.leaders` says why both are needed.
 pub fn Shelf.leaders(self, origin: ProcessId, level: Priority) -> List<HeldLoan> {
   claim every each in result { @loans.get(each.loan) == each.holding }
   claim every loan, held in @loans {

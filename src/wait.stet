@@ -194,7 +194,7 @@ spec fn Wait.doubts_only(self, ledger: Ledger, sources: [Loan]) -> Bool {
   }
 }
 
-// Says that the request needs only what's in the backlog.
+// Says whether the request needs only the loans that have changed or are in the backlog.
 fn Wait.has_caught_up(self, own: Priority) -> Bool { @floor is some(floor) and floor <= own }
 
 // A withdrawal travels with the loan that takes its place, so that the priority at the other end
@@ -344,6 +344,9 @@ fn Wait.pass_on(edit self, ledger: Ledger, source: Grant) -> Grant? {
     }
   }
 
+  // A grant that has expired is lent anew, under a new number, just as if it had been forgotten
+  // already. Whether it has been depends on what `forget_invalid` happened to visit, and that
+  // mustn't show in the order of withdrawals.
   grant = Grant { loan: source.loan.extended(@hop), issued: source.issued }
   @lent[source.loan] = Lent { grant, number: @next_number }
   @next_number += 1
