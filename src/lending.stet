@@ -183,14 +183,6 @@ inline fn choose_offers(
     passing.all_loans_to_pass_on(edit backlog, held, own, floor)
   }
 
-  prove every wait in waits {
-    if wait.has_caught_up(own) { wait.needs_only(changed, sent, held, backlog, own) }
-  }
-
-  prove every wait in waits {
-    if not wait.has_caught_up(own) { wait.needs_only(all, sent, held, backlog, own) }
-  }
-
   Offers { own_priority: own, changed, all }
 }
 

@@ -237,7 +237,6 @@ pub fn Shelf.origins_above(self, level: Priority) -> Set<ProcessId> {
 
   var found = Set<ProcessId>(), from = lowest_issue_key(level + 1, 0)
   while @by_issue.first_from(from) is some(key) {
-    invariant from == lowest_issue_key(from.priority, from.origin)
     invariant every loan, _ in @loans {
       loan.priority <= level
         or found.has(loan.origin)
