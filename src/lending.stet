@@ -15,12 +15,12 @@
 // - A loan can also fall due without changing, when the process's own priority drops below it. So
 //   one that's held back is noted in the `Backlog`, which gives it up then.
 // - `Wait.floor` is the lowest that the process's own priority has been during a request. Above its
-//   floor, a request has carried every loan that's not in the backlog, so the changes and the
-//   backlog are all that it needs. A request that's new, or whose floor is above today's priority,
-//   is offered every loan instead. That's why the backlog can leave out whatever is at or below
-//   every floor.
+//   floor, a request has carried the latest of every origin's loans that aren't in the backlog, so
+//   the changes and the backlog are all that it needs. A request that's new, or whose floor is
+//   above today's priority, is offered every loan instead. That's why the backlog can leave out
+//   whatever is at or below every floor.
 //
-// The last three claims of `Process` say that nothing is missed this way.
+// The last three claims on the type `Process` say that nothing is missed this way.
 part of process
 
 // The loans that may have been withdrawn or have expired since the process's step at `since`.
@@ -65,11 +65,7 @@ fn Process.lend(edit self, since: Time) -> List<Message> {
     every wait in @waits { wait.renew_at == @ledger.now + @renewal }
   }
 
-  claim every message in old @sent {
-    every grant in message.grants {
-      @ledger.is_valid(grant) or is_settled(@sent, @ledger, message.to, grant)
-    }
-  }
+  claim has_settled_all_invalid(old @sent, @sent, @ledger)
 
   if @waits.is_empty() { return [] }
 
@@ -112,12 +108,7 @@ fn Process.lend(edit self, since: Time) -> List<Message> {
       }
     }
 
-    invariant every sent in @sent {
-      every grant in sent.grants {
-        is_settled(@sent, @ledger, sent.to, grant)
-          or any each in @waits { each.tracks(sent.to, grant) }
-      }
-    }
+    invariant tracks_all_unsettled(@waits, @sent, @ledger)
 
     message = wait.update(@ledger, doubts, own, offers.for_wait(wait), @renewal)
     if not message.withdrawals.is_empty() or not message.grants.is_empty() {

@@ -45,12 +45,7 @@ pub type Process {
   claim every wait in @waits { not wait.is_over or has_ended(@ledger, wait.hop.request) }
 
   // It keeps track of each grant that it has sent, for as long as it may have to withdraw it.
-  claim every message in @sent {
-    every grant in message.grants {
-      is_settled(@sent, @ledger, message.to, grant)
-        or any wait in @waits { wait.tracks(message.to, grant) }
-    }
-  }
+  claim tracks_all_unsettled(@waits, @sent, @ledger)
 
   // A step need only look at what has changed, as lending.stet explains. That shows any withdrawal
   // of what it has lent, and any loan that it has yet to pass on, unless that's in the backlog.
@@ -254,11 +249,7 @@ pub fn Process.step(edit self, now: Time, inputs: [Input]) -> Output {
   }
 
   // A withdrawal follows the loans that rested on it.
-  claim every message in old @sent {
-    every grant in message.grants {
-      @ledger.is_valid(grant) or is_settled(@sent, @ledger, message.to, grant)
-    }
-  }
+  claim has_settled_all_invalid(old @sent, @sent, @ledger)
 
   // No loan gets ahead of word that its origin lowered its priority or restarted.
   claim every message in result.messages { carries_origins_withdrawals(message, @ledger) }

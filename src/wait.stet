@@ -148,6 +148,25 @@ spec fn is_settled(sent: [Message], ledger: Ledger, to: ProcessId, grant: Grant)
     or is_dated_after_its_request(ledger, grant)
 }
 
+// Says that each grant in `earlier` is still valid, or has been settled.
+spec fn has_settled_all_invalid(earlier: [Message], sent: [Message], ledger: Ledger) -> Bool {
+  every message in earlier {
+    every grant in message.grants {
+      ledger.is_valid(grant) or is_settled(sent, ledger, message.to, grant)
+    }
+  }
+}
+
+// Says that each grant that was sent has been settled, or else one of the requests remembers it.
+spec fn tracks_all_unsettled(waits: [Wait], sent: [Message], ledger: Ledger) -> Bool {
+  every message in sent {
+    every grant in message.grants {
+      is_settled(sent, ledger, message.to, grant)
+        or any wait in waits { wait.tracks(message.to, grant) }
+    }
+  }
+}
+
 // Says that the message takes the grant back, or renews its loan.
 spec fn settles(message: Message, grant: Grant) -> Bool {
   any withdrawal in message.withdrawals { takes_back(withdrawal, grant) }
