@@ -387,6 +387,7 @@ fn Wait.take_back(edit self, ledger: Ledger, doubts: Doubts) -> List<Withdrawal>
   }
 
   var ended = @forget_invalid(ledger, doubts.loans)
+  if ended.is_empty() { return [] }
   ended.sort_by(lent => lent.number)
   var causes = List<Withdrawal>()
   for index, lent in ended {
