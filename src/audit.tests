@@ -1,5 +1,6 @@
 // Checks the rules in NOTES.md, in their order, on the random scripts of generators.tests and
-// against models.tests. Rule 6 is in gaps.tests, and rule 7 there and in seeds.tests.
+// against models.tests. Rules 6 to 8 are tested beside the measuring code, rule 9 in main.tests and
+// rule 11 in test/ended.sh.
 import ./generators {
   calm_script, crowded_script, mixed, patchy_script, population, steady_script, stormy_script,
   tangled_script,
