@@ -2,7 +2,7 @@
 // script alone, so the answer is the same for every seed.
 import sorted { SortedSet }
 import ./history { History }
-import ./loans { Hop, Loan, ProcessId, RequestId, Time }
+import ./loans { Hop, Loan, ProcessId, RequestId }
 import ./script { Action, Script }
 
 type Node {

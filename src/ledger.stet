@@ -1,7 +1,7 @@
 // One process's record of the loans that it holds, which decides the priority that it runs at.
 import ./holdings { Holdings }
 import ./leases { Leases }
-import ./loans { Basis, Grant, Loan, Priority, ProcessId, RequestId, Time, Withdrawal }
+import ./loans { Basis, Grant, Loan, Priority, ProcessId, Time, Withdrawal }
 
 // Why a grant isn't valid.
 pub type Flaw = withdrawn(Withdrawal) | expired | older_than_process
